@@ -1,0 +1,17 @@
+# Notes
+
+## Open questions
+- **Are distances alone private enough?** An origin, a direction and a distance give a point on the shoreline, which is a surveyed point if the transect happens to pass through one. So results at a fine spacing trace a restricted shoreline closely. The spec allows distances, so they aren't blurred. Check that the landowners' agreements allow them too.
+- **When two transects would cross, do both have to give way?** Here only one does, since that's enough to keep them apart and loses fewer measurements.
+- **Is a crossing beyond both transects' farthest shorelines allowed?** Here it is, and both keep their full length. Each transect is judged by its own farthest shoreline, as returned.
+- **Which side is the shore on, and how much smoothing is wanted?** The spec gives neither. The caller has to name the side, since a wrong guess would measure the wrong coast. The smoothing distance is four spacings unless the caller gives one.
+
+## Rules that must always hold
+1. Every transect starts on the smoothed baseline, at a right angle to it, one spacing along it from the one before, to within a millimetre.
+2. No two transects that I get back cross before the farthest shoreline that either reaches.
+3. A restricted survey's points never appear in a result or a message. Only distances along transects come out.
+4. The distances on each transect are listed in order of survey date.
+5. Every place where a returned transect crosses a shoreline is listed, and nothing else is.
+6. No transect is shortened or left out unless I'm told why, and the neighbour that's named really is in its way.
+
+## Other rules
