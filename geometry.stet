@@ -1,0 +1,27 @@
+// Points and directions on a flat map, in metres.
+
+// The largest coordinate or distance, which is more than twice round the Earth. Up to here a float
+// resolves 15 nanometres, which is well inside `touching`.
+pub const largest_distance = 1e8
+
+// Things that are this close are in the same place. Without it, rounding would decide whether a
+// line that should just reach a point does.
+pub const touching = 1e-6
+
+// A place or a direction, with x to the east and y to the north.
+pub data Point { x: F64, y: F64 }
+pub Point is vector
+
+// This is false if either coordinate is NaN or infinite.
+internal fn Point.is_on_map(self) -> Bool {
+  @x.abs() <= largest_distance and @y.abs() <= largest_distance
+}
+
+pub fn Point.length(self) -> F64 { (@x * @x + @y * @y).sqrt() }
+
+test Point.is_on_map {
+  Point { x: -1e8, y: 1e8 }           => true
+  Point { x: 0.0, y: -1.1e8 }         => false
+  Point { x: F64.nan(), y: 0.0 }      => false
+  Point { x: 0.0, y: F64.infinity() } => false
+}

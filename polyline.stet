@@ -1,0 +1,43 @@
+// A line of straight segments, which can be measured along.
+
+import ./geometry { Point, touching }
+
+// A station is a distance along the line from its start. There's one for each point.
+pub type Polyline { pub readonly points: List<Point>, pub readonly stations: List<F64> }
+  where points.size >= 2 and stations.size == points.size
+
+// A place on a line, and the unit vector along the line there.
+pub data Position { point: Point, heading: Point }
+
+// Leaves out each point that touches the one before, since a segment between them would have no
+// direction. Returns none if that leaves fewer than two.
+pub fn Polyline.through(points: [Point]) -> Polyline? {
+  var previous = try points.first(), station = 0.0
+  var kept: List<Point> = [previous], stations: List<F64> = [station]
+  for point in points[1..] {
+    step = (point - previous).length()
+    if step <= touching { continue }
+    station += step
+    previous = point
+    kept.push(point)
+    stations.push(station)
+  }
+
+  if kept.size < 2 { return none }
+  Polyline { points: kept, stations }
+}
+
+pub fn Polyline.length(self) -> F64 { @stations[@stations.size - 1] }
+
+// At a corner, the heading is that of the segment which leaves it.
+pub fn Polyline.at(self, station: F64) -> Position {
+  segment = @segment_at(station)
+  span = @points[segment + 1] - @points[segment]
+  heading = span / span.length()
+  Position { point: @points[segment] + heading * (station - @stations[segment]), heading }
+}
+
+// A station that's off an end of the line belongs to the segment at that end.
+fn Polyline.segment_at(self, station: F64) -> Int {
+  @stations[1..@stations.size - 1].partition_point(corner => corner <= station)
+}
