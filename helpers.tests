@@ -5,3 +5,24 @@ pub fn point(x: F64, y: F64) -> Point { Point { x, y } }
 pub fn line(pairs: [(F64, F64)]) -> List<Point> { pairs.map(((x, y)) => Point { x, y }) }
 
 pub fn is_near(a: Point, b: Point) -> Bool { (a.x - b.x).hypot(a.y - b.y) <= 1e-6 }
+
+// A place on a small grid, so that generated lines often touch, overlap and double back.
+pub type Cell = Int where -6 <= it <= 6
+pub type Sketch = List<(Cell, Cell)> where it.size <= 8
+
+pub fn sketched(sketch: Sketch) -> List<Point> {
+  sketch.map(((x, y)) => point(F64(x) * 10.0, F64(y) * 10.0))
+}
+
+// The point that's a given distance along a line, found by walking from its start.
+pub fn walk(points: [Point], distance: F64) -> Point {
+  var left = distance
+  for i in 1..points.size {
+    span = points[i] - points[i - 1]
+    length = span.x.hypot(span.y)
+    if left < length { return points[i - 1] + span * (left / length) }
+    left -= length
+  }
+
+  points[points.size - 1]
+}

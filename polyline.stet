@@ -37,6 +37,25 @@ pub fn Polyline.at(self, station: F64) -> Position {
   Position { point: @points[segment] + heading * (station - @stations[segment]), heading }
 }
 
+// The centre of gravity of the line between two stations. It goes by length, so it doesn't matter
+// how closely the points were drawn.
+pub fn Polyline.mean_between(self, from: F64, to: F64) -> Point {
+  require from < to
+
+  // The sum is of offsets from the start, since map coordinates are large enough to lose digits.
+  start = @at(from).point
+  var sum = Point { x: 0.0, y: 0.0 }, previous = sum, station = from
+  for corner in @segment_at(from) + 1..=@segment_at(to) {
+    offset = @points[corner] - start
+    sum += (previous + offset) / 2 * (@stations[corner] - station)
+    previous = offset
+    station = @stations[corner]
+  }
+
+  sum += (previous + (@at(to).point - start)) / 2 * (to - station)
+  start + sum / (to - from)
+}
+
 // A station that's off an end of the line belongs to the segment at that end.
 fn Polyline.segment_at(self, station: F64) -> Int {
   @stations[1..@stations.size - 1].partition_point(corner => corner <= station)

@@ -26,3 +26,8 @@ test "a line needs two different points" {
   expect Polyline.through(line([(1.0, 2.0)])) is none
   expect Polyline.through(line([(1.0, 2.0), (1.0, 2.0)])) is none
 }
+
+test "a mean weighs each segment by its length" {
+  expect is_near(bent_line().mean_between(6.0, 8.0), point(3.0, 6.0))
+  expect is_near(bent_line().mean_between(0.0, 15.0), point(2.5, 20.0 / 3.0))
+}

@@ -1,0 +1,83 @@
+import ./helpers { Sketch, is_near, line, point, sketched, walk }
+
+fn smoothed(points: [Point], window: F64) -> Polyline {
+  drawn = Polyline.through(points) else panic("the test's line has a length")
+  smooth(drawn, window) else panic("the test's line isn't a loop")
+}
+
+test "a straight line is unchanged, however unevenly it was drawn" {
+  result = smoothed(line([(0.0, 7.0), (1.0, 7.0), (2.0, 7.0), (90.0, 7.0), (100.0, 7.0)]), 30.0)
+  expect result.points.all(each_point => each_point.y == 7.0)
+  expect result.length().is_near(100.0, 1e-9)
+}
+
+test "a corner is rounded, and the line outside its window is left alone" {
+  result = smoothed(line([(-100.0, 0.0), (0.0, 0.0), (0.0, 100.0)]), 40.0)
+
+  // Half of the window is on each arm, with its mean 10 from the corner.
+  expect is_near(result.at(result.length() / 2.0).point, point(-5.0, 5.0))
+  expect is_near(result.at(80.0).point, point(-20.0, 0.0))
+  expect is_near(result.at(result.length() - 80.0).point, point(0.0, 20.0))
+}
+
+test "a shaky hand is evened out" {
+  // The drawn segments are 17 degrees off the true line.
+  shaky = List.filled_by(101, i => point(F64(i) * 10.0, if i % 2 == 0 { 0.0 } else { 3.0 }))
+  result = smoothed(shaky, 200.0)
+  for station in 0..1000 { expect result.at(F64(station)).heading.y.abs() < 0.031 }
+}
+
+test "a window that's far longer than the line straightens it" {
+  result = smoothed(line([(0.0, 0.0), (10.0, 30.0), (40.0, 0.0)]), 1e8)
+  expect result.points.all(each_point => each_point.y.abs() < 1e-9)
+  expect result.length().is_near(40.0, 1e-9)
+}
+
+test "a tiny window on a long line needs few points" {
+  expect smoothed(line([(0.0, 0.0), (1e7, 0.0), (1e7, 1e7)]), 0.01).points.size < 140
+}
+
+test "a loop inside its window shrinks to nothing" {
+  ring =
+    Polyline.through(line([(0.0, 0.0), (9.0, 0.0), (0.0, 9.0), (0.0, 0.0)])) else panic("a ring")
+  expect smooth(ring, 1000.0) is none
+}
+
+// The mean of 200 places in the window, each found by walking the drawn line.
+fn plain_mean(points: [Point], length: F64, station: F64, window: F64) -> Point {
+  var sum = point(0.0, 0.0)
+  for i in 0..200 {
+    at = station + window * ((F64(i) + 0.5) / 200.0 - 0.5)
+    sum += if at < 0.0 {
+      points[0] * 2 - walk(points, -at)
+    } else if at > length {
+      points[points.size - 1] * 2 - walk(points, 2.0 * length - at)
+    } else {
+      walk(points, at)
+    }
+  }
+
+  sum / 200
+}
+
+fn distance_to_line(place: Point, points: [Point]) -> F64 {
+  var nearest = F64.infinity()
+  for i in 1..points.size {
+    span = points[i] - points[i - 1]
+    offset = place - points[i - 1]
+    share = (offset.x * span.x + offset.y * span.y) / (span.x * span.x + span.y * span.y)
+    nearest = min(nearest, (offset - span * share.clamp(0.0, 1.0)).length())
+  }
+
+  nearest
+}
+
+test "the result follows a plain moving average" (sketch: Sketch) {
+  points = sketched(sketch)
+  drawn = Polyline.through(points) else return
+  result = smoothed(points, 15.0)
+  for i in 0..=40 {
+    expected = plain_mean(points, drawn.length(), drawn.length() * F64(i) / 40.0, 15.0)
+    expect distance_to_line(expected, result.points) < 0.001
+  }
+}
