@@ -19,6 +19,10 @@ internal fn Point.is_on_map(self) -> Bool {
 
 pub fn Point.length(self) -> F64 { (@x * @x + @y * @y).sqrt() }
 
+// These subtract from 0 because negating 0 would give -0, which prints that way.
+internal fn Point.turned_left(self) -> Point { Point { x: 0.0 - @y, y: @x } }
+internal fn Point.turned_right(self) -> Point { Point { x: @y, y: 0.0 - @x } }
+
 test Point.is_on_map {
   Point { x: -1e8, y: 1e8 }           => true
   Point { x: 0.0, y: -1.1e8 }         => false

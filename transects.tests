@@ -1,0 +1,90 @@
+import ./helpers { Sketch, is_near, line, point, sketched, walk }
+
+const usual = Settings { spacing: 25.0, length: 100.0, shore: :left }
+const eastward = line([(0.0, 0.0), (100.0, 0.0)])
+
+test "a straight baseline gets parallel transects, from end to end" {
+  transects = cast(eastward, usual).transects
+  expect transects.map(transect => transect.number) == [0, 1, 2, 3, 4]
+  expect transects.map(transect => transect.origin.x) == [0.0, 25.0, 50.0, 75.0, 100.0]
+  expect transects.all(transect => transect.direction == point(0.0, 1.0))
+  expect transects.all(transect => transect.length == 100.0)
+}
+
+test "transects point to the side that the shore is on" {
+  transects = cast(eastward, Settings { ..usual, shore: :right }).transects
+  expect transects.all(transect => transect.direction == point(0.0, -1.0))
+}
+
+test "what's left of the baseline after the last whole spacing has no transect" {
+  expect cast(eastward, Settings { ..usual, spacing: 40.0 }).transects.size == 3
+  expect cast(eastward, Settings { ..usual, spacing: 101.0 }).transects.size == 1
+}
+
+test "rounding doesn't lose the last transect" {
+  expect cast(line([(0.0, 0.0), (0.3, 0.0)]), Settings { ..usual, spacing: 0.1 }).transects.size
+    == 4
+}
+
+test "transects from a circular baseline are radial" {
+  arc = List.filled_by(1001, i => point((F64(i) / 500.0).cos(), (F64(i) / 500.0).sin()) * 1000)
+  transects = cast(arc, Settings { ..usual, shore: :right }).transects
+
+  // The windows of the first and last few overhang an end.
+  for transect in transects[3..transects.size - 3] {
+    expect (transect.direction - transect.origin / transect.origin.length()).length() < 0.001
+  }
+}
+
+test "the smoothing is four spacings unless it's given" {
+  bent = line([(0.0, 0.0), (200.0, 0.0), (200.0, -200.0)])
+  expect cast(bent, usual) == cast(bent, Settings { ..usual, smoothing: 100.0 })
+  expect cast(bent, usual) != cast(bent, Settings { ..usual, smoothing: 50.0 })
+}
+
+test "each origin is on the smoothed baseline, a spacing on, and at a right angle" (
+  sketch: Sketch,
+) {
+  corner = each(point(0.0, 0.0), point(512_345.6, 6_543_210.9), point(-9.9e7, 9.9e7))
+  drawn = sketched(sketch).map(place => place + corner)
+  if drawn.all(place => place == drawn[0]) { return }
+
+  casting = cast(drawn, Settings { spacing: 7.3, length: 1.0, shore: :left, smoothing: 15.0 })
+  baseline = casting.smoothed_baseline
+  for transect in casting.transects {
+    station = F64(transect.number) * 7.3
+    expect is_near(transect.origin, walk(baseline, station))
+    expect transect.direction.length().is_near(1.0, 1e-12)
+
+    // An origin at a corner of the baseline may go by either segment.
+    ahead = point(transect.direction.y, -transect.direction.x)
+    expect any i in 1..baseline.size {
+      span = baseline[i] - baseline[i - 1]
+      detour =
+        (baseline[i] - transect.origin).length() + (baseline[i - 1] - transect.origin).length()
+      detour - span.length() < 1e-5 and is_near(span / span.length(), ahead)
+    }
+  }
+}
+
+test "a distance that's out of range is refused" {
+  bad = each(0.0, -5.0, 0.009, 1.1e8, F64.nan(), F64.infinity())
+  expect cast(eastward, Settings { ..usual, spacing: bad }) fails :out_of_range(:spacing)
+  expect cast(eastward, Settings { ..usual, length: bad }) fails :out_of_range(:length)
+  expect cast(eastward, Settings { ..usual, smoothing: bad }) fails :out_of_range(:smoothing)
+}
+
+test "a baseline that can't be used is refused" {
+  expect cast([], usual) fails :out_of_range(:baseline_length)
+  expect cast(line([(1.0, 1.0), (1.0, 1.0)]), usual) fails :out_of_range(:baseline_length)
+  expect cast(line([(-1e8, 0.0), (1e8, 0.0)]), usual) fails :out_of_range(:baseline_length)
+  expect cast(line([(0.0, 0.0), (F64.nan(), 0.0)]), usual) fails :baseline_point_off_map(1)
+  expect cast(line([(0.0, 0.0), (9.0, 0.0), (0.0, 0.0)]), usual) fails :baseline_smoothed_away
+}
+
+test "a failure says what's allowed" {
+  expect "{CastError.out_of_range(:baseline_length)}"
+    == "the baseline length must be from 0.01 to 100000000 metres"
+  expect "{CastError.baseline_point_off_map(3)}"
+    == "baseline point 3 must have coordinates within 100000000 metres of 0"
+}
