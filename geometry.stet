@@ -17,7 +17,9 @@ internal fn Point.is_on_map(self) -> Bool {
   @x.abs() <= largest_distance and @y.abs() <= largest_distance
 }
 
-pub fn Point.length(self) -> F64 { (@x * @x + @y * @y).sqrt() }
+pub fn Point.dot(self, other: Point) -> F64 { @x * other.x + @y * other.y }
+
+pub fn Point.length(self) -> F64 { @dot(self).sqrt() }
 
 // These subtract from 0 because negating 0 would give -0, which prints that way.
 internal fn Point.turned_left(self) -> Point { Point { x: 0.0 - @y, y: @x } }

@@ -1,0 +1,40 @@
+// A transect as a shape, and where other lines meet it.
+
+import ./geometry { Point, touching }
+
+// The direction is a unit vector.
+pub data Segment { origin: Point, direction: Point, length: F64 }
+
+// Part of a segment, as distances from its origin. It's one place unless a line runs along it.
+pub data Stretch { near: F64, far: F64 }
+
+// Where the straight line between two points touches this segment.
+pub fn Segment.contact(self, a: Point, b: Point) -> Stretch? {
+  found = try @contact_if_endless(a, b)
+  if not (found.near <= @length + touching and found.far >= -touching) { return none }
+
+  // What's just off an end touches that end.
+  Stretch { near: found.near.clamp(0.0, @length), far: found.far.clamp(0.0, @length) }
+}
+
+// Each point's side is worked out by itself, so two edges that share a point agree on it, and a
+// segment can't slip between them.
+fn Segment.contact_if_endless(self, a: Point, b: Point) -> Stretch? {
+  (along_a, along_b) = (@along(a), @along(b))
+  (left_a, left_b) = (@leftward(a), @leftward(b))
+  match (left_a.abs() <= touching, left_b.abs() <= touching) {
+    (true, true) => Stretch { near: min(along_a, along_b), far: max(along_a, along_b) }
+    (true, false) => only_at(along_a)
+    (false, true) => only_at(along_b)
+    (false, false) => {
+      if (left_a > 0.0) == (left_b > 0.0) { return none }
+      only_at(along_a + (along_b - along_a) * (left_a / (left_a - left_b)))
+    }
+  }
+}
+
+fn only_at(distance: F64) -> Stretch { Stretch { near: distance, far: distance } }
+
+fn Segment.along(self, point: Point) -> F64 { @direction.dot(point - @origin) }
+
+fn Segment.leftward(self, point: Point) -> F64 { @direction.turned_left().dot(point - @origin) }

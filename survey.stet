@@ -1,0 +1,96 @@
+// Surveyed shorelines. Only this module can look inside a restricted one, and all that it lets out
+// is distances along a segment.
+
+import time { Date }
+import ./geometry { Point, largest_distance, touching }
+import ./segment { Segment, Stretch }
+
+// What's sealed can't be printed, traced, compared, encoded or passed to a port.
+sealed Restricted
+
+type Shoreline { points: List<Point> } where points.size >= 2
+
+// A seal can't be copied, so it's in a Frozen, which lets callers copy a Survey like any value.
+type Access = open(Shoreline) | restricted(Frozen<Restricted<Shoreline>>)
+
+// One unbroken shoreline, as it was on one day.
+pub type Survey { pub readonly date: Date, access: Access }
+
+// The cases hold nothing, so that a message can't give away a point.
+pub type SurveyError = too_few_points | point_off_map
+
+SurveyError is Shown {
+  fn text(self) -> Text {
+    match self {
+      :too_few_points => "a survey needs at least two points"
+      :point_off_map => "a survey's coordinates must be within {largest_distance} metres of 0"
+    }
+  }
+}
+
+// A survey whose points may be passed on.
+pub fn Survey.open(date: Date, points: [Point]) -> Survey fails SurveyError {
+  claim if succeeds { result.date == date and not result.is_restricted() }
+
+  Survey { date, access: :open(Shoreline.through(points)) }
+}
+
+// A survey whose points can't be read back.
+pub fn Survey.restricted(date: Date, points: [Point]) -> Survey fails SurveyError {
+  claim if succeeds { result.date == date and result.is_restricted() }
+
+  Survey { date, access: :restricted(Frozen.of(Restricted(Shoreline.through(points)))) }
+}
+
+pub fn Survey.is_restricted(self) -> Bool { @access is :restricted(_) }
+
+// Returns none if the survey is restricted.
+pub fn Survey.points(self) -> List<Point>? {
+  claim (result is none) == @is_restricted()
+
+  match @access {
+    :open(shoreline) => shoreline.points
+    :restricted(_) => none
+  }
+}
+
+// The distances at which the shoreline meets the segment, nearest first.
+internal fn Survey.distances_along(self, segment: Segment) -> List<F64> {
+  match @access {
+    :open(shoreline) => shoreline.distances_along(segment)
+    :restricted(hidden) => (reveal hidden.value).distances_along(segment)
+  }
+}
+
+fn Shoreline.through(points: [Point]) -> Shoreline {
+  if points.size < 2 { fail SurveyError.too_few_points }
+  if not points.all(point => point.is_on_map()) { fail SurveyError.point_off_map }
+  Shoreline { points: copy points }
+}
+
+fn Shoreline.distances_along(self, segment: Segment) -> List<F64> {
+  var contacts = List<Stretch>()
+  for edge in 0..@points.size - 1 {
+    if segment.contact(@points[edge], @points[edge + 1]) is some(contact) { contacts.push(contact) }
+  }
+
+  joined(contacts).flat_map(ends)
+}
+
+// Joins the stretches that touch, so that a point that two edges share is counted once.
+fn joined(stretches: [Stretch]) -> List<Stretch> {
+  var separate = List<Stretch>()
+  for stretch in stretches.sorted_by(stretch => stretch.near) {
+    if edit separate.last() is some(last) and stretch.near <= last.far + touching {
+      last.far = max(last.far, stretch.far)
+    } else {
+      separate.push(stretch)
+    }
+  }
+
+  separate
+}
+
+fn ends(stretch: Stretch) -> List<F64> {
+  if stretch.far - stretch.near > touching { [stretch.near, stretch.far] } else { [stretch.near] }
+}

@@ -1,0 +1,82 @@
+import ./helpers { Cell, Sketch, line, new_year, point, sketched }
+
+const northward = Segment { origin: point(0.0, 0.0), direction: point(0.0, 1.0), length: 100.0 }
+
+// Also checks that restricting a survey makes no difference to its distances.
+fn distances(points: [Point], segment: Segment = northward) -> List<F64> {
+  found = Survey.open(new_year(2020), points).distances_along(segment)
+  expect Survey.restricted(new_year(2020), points).distances_along(segment) == found
+  found
+}
+
+test "a shoreline is crossed between its points" {
+  expect distances(line([(-10.0, 20.0), (30.0, 60.0)])) == [30.0]
+}
+
+test "a shoreline that's beside, behind or beyond the segment isn't crossed" {
+  expect distances(line([(0.001, 20.0), (30.0, 20.0)])) == []
+  expect distances(line([(-10.0, -0.001), (10.0, -0.001)])) == []
+  expect distances(line([(-10.0, 100.001), (10.0, 100.001)])) == []
+}
+
+test "a shoreline at either end of the segment is crossed" {
+  expect distances(line([(-10.0, -1e-9), (10.0, -1e-9)])) == [0.0]
+  expect distances(line([(-10.0, 100.000000001), (10.0, 100.000000001)])) == [100.0]
+}
+
+test "a surveyed point on the segment counts once" {
+  expect distances(line([(-10.0, 20.0), (0.0, 25.0), (0.0, 25.0), (10.0, 20.0)])) == [25.0]
+  expect distances(line([(-10.0, 20.0), (0.0, 25.0), (-10.0, 30.0)])) == [25.0]
+  expect distances(line([(10.0, 20.0), (1e-9, 25.0)])) == [25.0]
+}
+
+test "a spit is crossed on both sides, and then the shore behind it" {
+  spit = line([(9.0, 70.0), (-9.0, 70.0), (-9.0, 30.0), (5.0, 30.0), (5.0, 20.0), (-9.0, 20.0)])
+  expect distances(spit) == [20.0, 30.0, 70.0]
+}
+
+test "a shoreline that runs along the segment gives only where it joins and leaves" {
+  groyne = line([(-9.0, 20.0), (0.0, 20.0), (0.0, 33.0), (0.0, 40.0), (9.0, 40.0)])
+  expect distances(groyne) == [20.0, 40.0]
+  expect distances(line([(0.0, 80.0), (0.0, 150.0)])) == [80.0, 100.0]
+}
+
+// The origin is off the grid, so no point is on the segment, and Cramer's rule is enough.
+test "the distances agree with solving for each edge" (sketch: Sketch, turn: Cell) {
+  points = sketched(sketch)
+  if points.size < 2 { return }
+
+  origin = point(1.234, -2.345)
+  direction = point((F64(turn) / 2.0).cos(), (F64(turn) / 2.0).sin())
+  var expected = List<F64>()
+  for i in 1..points.size {
+    (span, gap) = (points[i] - points[i - 1], points[i - 1] - origin)
+    determinant = direction.x * span.y - direction.y * span.x
+    distance = (gap.x * span.y - gap.y * span.x) / determinant
+    share = (gap.x * direction.y - gap.y * direction.x) / determinant
+    is_new = not expected.any(other => other.is_near(distance, 1e-6))
+    if 0.0 <= share <= 1.0 and 0.0 <= distance <= 55.0 and is_new { expected.push(distance) }
+  }
+
+  found = distances(points, Segment { origin, direction, length: 55.0 })
+  expect found.size == expected.size
+  for i, distance in expected.sorted_by(distance => distance) {
+    expect found[i].is_near(distance, 1e-9)
+  }
+}
+
+test "only an open survey gives its points back" {
+  points = line([(1.0, 2.0), (3.0, 4.0)])
+  expect Survey.open(new_year(2020), points).points() == points
+  expect Survey.restricted(new_year(2020), points).points() is none
+}
+
+test "a bad survey is refused, in words that don't depend on its points" {
+  bad = point(777.0, each(F64.nan(), F64.infinity(), -1.1e8))
+  expect Survey.open(new_year(2020), [point(1.0, 2.0), bad]) fails :point_off_map
+  expect Survey.restricted(new_year(2020), [point(1.0, 2.0), bad]) fails :point_off_map
+  expect Survey.restricted(new_year(2020), [point(1.0, 2.0)]) fails :too_few_points
+  expect "{SurveyError.too_few_points}" == "a survey needs at least two points"
+  expect "{SurveyError.point_off_map}"
+    == "a survey's coordinates must be within 100000000 metres of 0"
+}
