@@ -1,14 +1,20 @@
-// Casts transects from a smoothed offshore baseline.
+// Casts transects from a smoothed offshore baseline, and measures where they cross dated
+// shorelines.
 //
 // Coordinates and distances are in metres, on a flat map with x to the east and y to the north.
 
 pub module
 
+import time { Date }
 import ./geometry { largest_distance, touching }
 import ./polyline { Polyline }
+import ./segment { Segment }
 import ./smoothing { smooth }
+import ./survey
 
 pub type Point = geometry.Point
+pub type Survey = survey.Survey
+pub type SurveyError = survey.SurveyError
 
 // Measured along the smoothed baseline, the gap between one origin and the next is within this of
 // the spacing.
@@ -30,6 +36,15 @@ pub data Settings {
   smoothing: F64? = none,
 }
 
+pub data Crossing {
+  // The survey's position in the list that was given to `cast`.
+  survey: Size,
+  date: Date,
+
+  // From the transect's origin.
+  distance: F64,
+}
+
 pub data Transect {
   // Transects are numbered along the baseline from 0.
   number: Size,
@@ -38,6 +53,9 @@ pub data Transect {
   // A unit vector toward the shore.
   direction: Point,
   length: F64,
+
+  // Oldest first. A shoreline may be crossed once, several times or not at all.
+  crossings: List<Crossing>,
 }
 
 pub data Casting { smoothed_baseline: List<Point>, transects: List<Transect> }
@@ -61,7 +79,11 @@ CastError is Shown {
 }
 
 // Smooths the baseline, and casts a transect from its first point and from each spacing after that.
-pub fn cast(baseline: [Point], settings: Settings) -> Casting fails CastError {
+pub fn cast(baseline: [Point], surveys: [Survey], settings: Settings) -> Casting fails CastError {
+  claim if succeeds {
+    every transect in result.transects { is_in_date_order(transect.crossings) }
+  }
+
   check_range(:spacing, settings.spacing)
   check_range(:length, settings.length)
   if settings.smoothing is some(smoothing) { check_range(:smoothing, smoothing) }
@@ -69,7 +91,14 @@ pub fn cast(baseline: [Point], settings: Settings) -> Casting fails CastError {
   smoothed = smooth(checked_baseline(baseline), settings.smoothing else (4.0 * settings.spacing))
     else fail CastError.baseline_smoothed_away
 
-  Casting { smoothed_baseline: smoothed.points, transects: lay_out(smoothed, settings) }
+  var transects = List<Transect>()
+  for number, segment in lay_out(smoothed, settings) {
+    Segment { origin, direction, length } = segment
+    crossings = crossings_along(segment, surveys)
+    transects.push(Transect { number, origin, direction, length, crossings })
+  }
+
+  Casting { smoothed_baseline: smoothed.points, transects }
 }
 
 fn check_range(name: Distance, metres: F64) {
@@ -86,7 +115,7 @@ fn checked_baseline(points: [Point]) -> Polyline {
   line
 }
 
-fn lay_out(baseline: Polyline, settings: Settings) -> List<Transect> {
+fn lay_out(baseline: Polyline, settings: Settings) -> List<Segment> {
   // A baseline that's a whole number of spacings long gets its last transect, however it rounds.
   last = ((baseline.length() + touching) / settings.spacing).floor().to_int()
     else panic("the length and the spacing are in range")
@@ -98,6 +127,31 @@ fn lay_out(baseline: Polyline, settings: Settings) -> List<Transect> {
       :right => position.heading.turned_right()
     }
 
-    Transect { number, origin: position.point, direction, length: settings.length }
+    Segment { origin: position.point, direction, length: settings.length }
   })
+}
+
+// The sort is stable, so crossings with the same date stay in order of survey, and then of
+// distance.
+fn crossings_along(segment: Segment, surveys: [Survey]) -> List<Crossing> {
+  claim is_in_date_order(result)
+  claim every crossing in result {
+    crossing.survey < surveys.size and crossing.date == surveys[crossing.survey].date
+  }
+
+  var crossings = List<Crossing>()
+  for index, surveyed in surveys {
+    for distance in surveyed.distances_along(segment) {
+      crossings.push(Crossing { survey: index, date: surveyed.date, distance })
+    }
+  }
+
+  crossings.sort_by(crossing => crossing.date)
+  crossings
+}
+
+pub spec fn is_in_date_order(crossings: [Crossing]) -> Bool {
+  every later in 0..crossings.size {
+    every earlier in 0..later { crossings[earlier].date <= crossings[later].date }
+  }
 }

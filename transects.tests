@@ -1,10 +1,10 @@
-import ./helpers { Sketch, is_near, line, point, sketched, walk }
+import ./helpers { Sketch, is_near, line, new_year, point, sketched, walk }
 
 const usual = Settings { spacing: 25.0, length: 100.0, shore: :left }
 const eastward = line([(0.0, 0.0), (100.0, 0.0)])
 
 test "a straight baseline gets parallel transects, from end to end" {
-  transects = cast(eastward, usual).transects
+  transects = cast(eastward, [], usual).transects
   expect transects.map(transect => transect.number) == [0, 1, 2, 3, 4]
   expect transects.map(transect => transect.origin.x) == [0.0, 25.0, 50.0, 75.0, 100.0]
   expect transects.all(transect => transect.direction == point(0.0, 1.0))
@@ -12,23 +12,23 @@ test "a straight baseline gets parallel transects, from end to end" {
 }
 
 test "transects point to the side that the shore is on" {
-  transects = cast(eastward, Settings { ..usual, shore: :right }).transects
+  transects = cast(eastward, [], Settings { ..usual, shore: :right }).transects
   expect transects.all(transect => transect.direction == point(0.0, -1.0))
 }
 
 test "what's left of the baseline after the last whole spacing has no transect" {
-  expect cast(eastward, Settings { ..usual, spacing: 40.0 }).transects.size == 3
-  expect cast(eastward, Settings { ..usual, spacing: 101.0 }).transects.size == 1
+  expect cast(eastward, [], Settings { ..usual, spacing: 40.0 }).transects.size == 3
+  expect cast(eastward, [], Settings { ..usual, spacing: 101.0 }).transects.size == 1
 }
 
 test "rounding doesn't lose the last transect" {
-  expect cast(line([(0.0, 0.0), (0.3, 0.0)]), Settings { ..usual, spacing: 0.1 }).transects.size
+  expect cast(line([(0.0, 0.0), (0.3, 0.0)]), [], Settings { ..usual, spacing: 0.1 }).transects.size
     == 4
 }
 
 test "transects from a circular baseline are radial" {
   arc = List.filled_by(1001, i => point((F64(i) / 500.0).cos(), (F64(i) / 500.0).sin()) * 1000)
-  transects = cast(arc, Settings { ..usual, shore: :right }).transects
+  transects = cast(arc, [], Settings { ..usual, shore: :right }).transects
 
   // The windows of the first and last few overhang an end.
   for transect in transects[3..transects.size - 3] {
@@ -38,8 +38,8 @@ test "transects from a circular baseline are radial" {
 
 test "the smoothing is four spacings unless it's given" {
   bent = line([(0.0, 0.0), (200.0, 0.0), (200.0, -200.0)])
-  expect cast(bent, usual) == cast(bent, Settings { ..usual, smoothing: 100.0 })
-  expect cast(bent, usual) != cast(bent, Settings { ..usual, smoothing: 50.0 })
+  expect cast(bent, [], usual) == cast(bent, [], Settings { ..usual, smoothing: 100.0 })
+  expect cast(bent, [], usual) != cast(bent, [], Settings { ..usual, smoothing: 50.0 })
 }
 
 test "each origin is on the smoothed baseline, a spacing on, and at a right angle" (
@@ -49,7 +49,7 @@ test "each origin is on the smoothed baseline, a spacing on, and at a right angl
   drawn = sketched(sketch).map(place => place + corner)
   if drawn.all(place => place == drawn[0]) { return }
 
-  casting = cast(drawn, Settings { spacing: 7.3, length: 1.0, shore: :left, smoothing: 15.0 })
+  casting = cast(drawn, [], Settings { spacing: 7.3, length: 1.0, shore: :left, smoothing: 15.0 })
   baseline = casting.smoothed_baseline
   for transect in casting.transects {
     station = F64(transect.number) * 7.3
@@ -67,19 +67,54 @@ test "each origin is on the smoothed baseline, a spacing on, and at a right angl
   }
 }
 
+fn level_shore(y: F64) -> List<Point> { line([(0.0, y), (100.0, y)]) }
+
+test "crossings are listed by date, whatever the order of the surveys and of their distances" {
+  surveys = [
+    Survey.open(new_year(2020), level_shore(60.0)),
+    Survey.restricted(new_year(9999), level_shore(10.0)),
+    Survey.restricted(new_year(1890), level_shore(70.0)),
+    Survey.open(new_year(2000), level_shore(101.0)),
+  ]
+
+  transects = cast(eastward, surveys, usual).transects
+  expect transects.size == 5
+  for transect in transects {
+    expect transect.crossings == [
+      Crossing { survey: 2, date: new_year(1890), distance: 70.0 },
+      Crossing { survey: 0, date: new_year(2020), distance: 60.0 },
+      Crossing { survey: 1, date: new_year(9999), distance: 10.0 },
+    ]
+  }
+}
+
+test "crossings with one date are in order of survey, and then of distance" {
+  spit = line([(-5.0, 80.0), (5.0, 80.0), (5.0, 50.0), (-5.0, 50.0)])
+  surveys = [Survey.open(new_year(2020), spit), Survey.open(new_year(2020), level_shore(20.0))]
+  crossings = cast(eastward, surveys, usual).transects[0].crossings
+  expect crossings.map(crossing => (crossing.survey, crossing.distance))
+    == [(0, 50.0), (0, 80.0), (1, 20.0)]
+}
+
+test "a transect that misses every shoreline is returned with no crossings" {
+  surveys = [Survey.open(new_year(2020), line([(20.0, 9.0), (60.0, 9.0)]))]
+  transects = cast(eastward, surveys, usual).transects
+  expect transects.map(transect => transect.crossings.size) == [0, 1, 1, 0, 0]
+}
+
 test "a distance that's out of range is refused" {
   bad = each(0.0, -5.0, 0.009, 1.1e8, F64.nan(), F64.infinity())
-  expect cast(eastward, Settings { ..usual, spacing: bad }) fails :out_of_range(:spacing)
-  expect cast(eastward, Settings { ..usual, length: bad }) fails :out_of_range(:length)
-  expect cast(eastward, Settings { ..usual, smoothing: bad }) fails :out_of_range(:smoothing)
+  expect cast(eastward, [], Settings { ..usual, spacing: bad }) fails :out_of_range(:spacing)
+  expect cast(eastward, [], Settings { ..usual, length: bad }) fails :out_of_range(:length)
+  expect cast(eastward, [], Settings { ..usual, smoothing: bad }) fails :out_of_range(:smoothing)
 }
 
 test "a baseline that can't be used is refused" {
-  expect cast([], usual) fails :out_of_range(:baseline_length)
-  expect cast(line([(1.0, 1.0), (1.0, 1.0)]), usual) fails :out_of_range(:baseline_length)
-  expect cast(line([(-1e8, 0.0), (1e8, 0.0)]), usual) fails :out_of_range(:baseline_length)
-  expect cast(line([(0.0, 0.0), (F64.nan(), 0.0)]), usual) fails :baseline_point_off_map(1)
-  expect cast(line([(0.0, 0.0), (9.0, 0.0), (0.0, 0.0)]), usual) fails :baseline_smoothed_away
+  expect cast([], [], usual) fails :out_of_range(:baseline_length)
+  expect cast(line([(1.0, 1.0), (1.0, 1.0)]), [], usual) fails :out_of_range(:baseline_length)
+  expect cast(line([(-1e8, 0.0), (1e8, 0.0)]), [], usual) fails :out_of_range(:baseline_length)
+  expect cast(line([(0.0, 0.0), (F64.nan(), 0.0)]), [], usual) fails :baseline_point_off_map(1)
+  expect cast(line([(0.0, 0.0), (9.0, 0.0), (0.0, 0.0)]), [], usual) fails :baseline_smoothed_away
 }
 
 test "a failure says what's allowed" {
