@@ -8,6 +8,13 @@ pub data Segment { origin: Point, direction: Point, length: F64 }
 // Part of a segment, as distances from its origin. It's one place unless a line runs along it.
 pub data Stretch { near: F64, far: F64 }
 
+pub fn Segment.end(self) -> Point { @origin + @direction * @length }
+
+// How far along this segment it first touches the other one.
+pub fn Segment.distance_to(self, other: Segment) -> F64? {
+  @contact(other.origin, other.end())?.near
+}
+
 // Where the straight line between two points touches this segment.
 pub fn Segment.contact(self, a: Point, b: Point) -> Stretch? {
   found = try @contact_if_endless(a, b)

@@ -5,16 +5,22 @@
 
 pub module
 
-import time { Date }
 import ./geometry { largest_distance, touching }
+import ./measuring { is_in_date_order, measure }
 import ./polyline { Polyline }
 import ./segment { Segment }
 import ./smoothing { smooth }
 import ./survey
+import ./untangling { untangle }
 
 pub type Point = geometry.Point
 pub type Survey = survey.Survey
 pub type SurveyError = survey.SurveyError
+pub type Transect = measuring.Transect
+pub type Crossing = measuring.Crossing
+pub type Adjustment = untangling.Adjustment
+pub type Action = untangling.Action
+pub type Conflict = untangling.Conflict
 
 // Measured along the smoothed baseline, the gap between one origin and the next is within this of
 // the spacing.
@@ -36,29 +42,15 @@ pub data Settings {
   smoothing: F64? = none,
 }
 
-pub data Crossing {
-  // The survey's position in the list that was given to `cast`.
-  survey: Size,
-  date: Date,
+pub data Casting {
+  smoothed_baseline: List<Point>,
 
-  // From the transect's origin.
-  distance: F64,
+  // In order along the baseline, with the trimmed ones and without the dropped ones.
+  transects: List<Transect>,
+
+  // One for each transect that was trimmed or dropped, in the same order.
+  adjustments: List<Adjustment>,
 }
-
-pub data Transect {
-  // Transects are numbered along the baseline from 0.
-  number: Size,
-  origin: Point,
-
-  // A unit vector toward the shore.
-  direction: Point,
-  length: F64,
-
-  // Oldest first. A shoreline may be crossed once, several times or not at all.
-  crossings: List<Crossing>,
-}
-
-pub data Casting { smoothed_baseline: List<Point>, transects: List<Transect> }
 
 pub type Distance = spacing | length | smoothing | baseline_length
 
@@ -79,6 +71,7 @@ CastError is Shown {
 }
 
 // Smooths the baseline, and casts a transect from its first point and from each spacing after that.
+// Where two would cross before the farthest shoreline of either, one is trimmed or dropped.
 pub fn cast(baseline: [Point], surveys: [Survey], settings: Settings) -> Casting fails CastError {
   claim if succeeds {
     every transect in result.transects { is_in_date_order(transect.crossings) }
@@ -91,14 +84,13 @@ pub fn cast(baseline: [Point], surveys: [Survey], settings: Settings) -> Casting
   smoothed = smooth(checked_baseline(baseline), settings.smoothing else (4.0 * settings.spacing))
     else fail CastError.baseline_smoothed_away
 
-  var transects = List<Transect>()
+  var measured = List<Transect>()
   for number, segment in lay_out(smoothed, settings) {
-    Segment { origin, direction, length } = segment
-    crossings = crossings_along(segment, surveys)
-    transects.push(Transect { number, origin, direction, length, crossings })
+    measured.push(measure(number, segment, surveys))
   }
 
-  Casting { smoothed_baseline: smoothed.points, transects }
+  (transects, adjustments) = untangle(measured)
+  Casting { smoothed_baseline: smoothed.points, transects, adjustments }
 }
 
 fn check_range(name: Distance, metres: F64) {
@@ -129,29 +121,4 @@ fn lay_out(baseline: Polyline, settings: Settings) -> List<Segment> {
 
     Segment { origin: position.point, direction, length: settings.length }
   })
-}
-
-// The sort is stable, so crossings with the same date stay in order of survey, and then of
-// distance.
-fn crossings_along(segment: Segment, surveys: [Survey]) -> List<Crossing> {
-  claim is_in_date_order(result)
-  claim every crossing in result {
-    crossing.survey < surveys.size and crossing.date == surveys[crossing.survey].date
-  }
-
-  var crossings = List<Crossing>()
-  for index, surveyed in surveys {
-    for distance in surveyed.distances_along(segment) {
-      crossings.push(Crossing { survey: index, date: surveyed.date, distance })
-    }
-  }
-
-  crossings.sort_by(crossing => crossing.date)
-  crossings
-}
-
-pub spec fn is_in_date_order(crossings: [Crossing]) -> Bool {
-  every later in 0..crossings.size {
-    every earlier in 0..later { crossings[earlier].date <= crossings[later].date }
-  }
 }

@@ -1,0 +1,71 @@
+// A transect, and the shoreline crossings that are measured along it.
+
+import time { Date }
+import ./geometry { Point }
+import ./segment { Segment }
+import ./survey { Survey }
+
+pub data Crossing {
+  // The survey's position in the list that was given to `cast`.
+  survey: Size,
+  date: Date,
+
+  // From the transect's origin.
+  distance: F64,
+}
+
+pub data Transect {
+  // Transects are numbered along the baseline from 0. A dropped one leaves a gap.
+  number: Size,
+  origin: Point,
+
+  // A unit vector toward the shore.
+  direction: Point,
+  length: F64,
+
+  // Oldest first. A shoreline may be crossed once, several times or not at all.
+  crossings: List<Crossing>,
+}
+
+pub fn measure(number: Size, segment: Segment, surveys: [Survey]) -> Transect {
+  Segment { origin, direction, length } = segment
+  Transect { number, origin, direction, length, crossings: crossings_along(segment, surveys) }
+}
+
+// The distance to the farthest shoreline that it crosses, if it crosses any.
+pub fn Transect.farthest(self) -> F64? {
+  @crossings.max_by(crossing => crossing.distance)?.distance
+}
+
+internal fn Transect.segment(self) -> Segment {
+  Segment { origin: @origin, direction: @direction, length: @length }
+}
+
+internal fn Transect.trimmed_to(self, length: F64) -> Transect {
+  Transect { ..self, length, crossings: @crossings.filter(crossing => crossing.distance <= length) }
+}
+
+// The sort is stable, so crossings with the same date stay in order of survey, and then of
+// distance.
+fn crossings_along(segment: Segment, surveys: [Survey]) -> List<Crossing> {
+  claim is_in_date_order(result)
+  claim every crossing in result {
+    crossing.survey < surveys.size and crossing.date == surveys[crossing.survey].date
+  }
+
+  var crossings = List<Crossing>()
+  for index, surveyed in surveys {
+    for distance in surveyed.distances_along(segment) {
+      crossings.push(Crossing { survey: index, date: surveyed.date, distance })
+    }
+  }
+
+  crossings.sort_by(crossing => crossing.date)
+  crossings
+}
+
+pub spec fn is_in_date_order(crossings: [Crossing]) -> Bool {
+  every later in 0..crossings.size {
+    every earlier in 0..later { crossings[earlier].date <= crossings[later].date }
+  }
+}
