@@ -15,3 +15,9 @@
 6. No transect is shortened or left out unless I'm told why, and the neighbour that's named really is in its way.
 
 ## Other rules
+- An open baseline keeps its drawn ends. One that ends where it began is a ring, and is smoothed all the way round.
+- The first transect is at the start of the smoothed baseline. What's left after the last whole spacing has none.
+- A shoreline that touches a transect, to within a micrometre, counts as crossing it. One that runs along a transect gives two distances, where it joins and where it leaves.
+- Crossings with the same date are in the order that their surveys were given, and then nearest first.
+- Two transects that only touch count as crossing.
+- If two conflicting transects have equally far shorelines, the one that's earlier on the baseline goes first.

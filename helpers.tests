@@ -29,3 +29,16 @@ pub fn walk(points: [Point], distance: F64) -> Point {
 
   points[points.size - 1]
 }
+
+pub fn distance_to_line(place: Point, points: [Point]) -> F64 {
+  var nearest = (place - points[0]).length()
+  for i in 1..points.size {
+    span = points[i] - points[i - 1]
+    if span.length() == 0.0 { continue }
+    offset = place - points[i - 1]
+    share = (offset.x * span.x + offset.y * span.y) / (span.x * span.x + span.y * span.y)
+    nearest = min(nearest, (offset - span * share.clamp(0.0, 1.0)).length())
+  }
+
+  nearest
+}

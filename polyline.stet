@@ -29,6 +29,10 @@ pub fn Polyline.through(points: [Point]) -> Polyline? {
 
 pub fn Polyline.length(self) -> F64 { @stations[@stations.size - 1] }
 
+pub fn Polyline.is_ring(self) -> Bool {
+  (@points[@points.size - 1] - @points[0]).length() <= touching
+}
+
 // At a corner, the heading is that of the segment which leaves it.
 pub fn Polyline.at(self, station: F64) -> Position {
   segment = @segment_at(station)

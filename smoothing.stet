@@ -6,22 +6,45 @@ import ./polyline { Polyline }
 // With this many, a right-angled corner turns by less than a degree at each point.
 const samples_per_window = 128.0
 
-// Replaces each place on the line by the mean of the `window` metres around it. The ends stay where
-// they were drawn. Returns none if the line shrinks to a point, as a small loop can.
+// Replaces each place on the line by the mean of the `window` metres around it. Returns none if the
+// line shrinks to a point, as a ring does once it fits in the window.
 pub fn smooth(drawn: Polyline, window: F64) -> Polyline? {
-  length = drawn.length()
+  if drawn.is_ring() { smooth_ring(drawn, window) } else { smooth_open(drawn, window) }
+}
 
+// The ends stay where they were drawn.
+fn smooth_open(drawn: Polyline, window: F64) -> Polyline? {
   // A window of twice the length already gives the straight line between the ends.
-  half_window = min(window / 2.0, length)
-  extended = with_reflected_ends(drawn)
-  var points: List<Point> = [drawn.points[0]]
-  for station in sample_stations(drawn, half_window) {
-    centre = length + station
-    points.push(extended.mean_between(centre - half_window, centre + half_window))
-  }
+  half_window = min(window / 2.0, drawn.length())
+  corners = drawn.stations[1..drawn.stations.size - 1]
+  means = moving_average(with_reflected_ends(drawn), drawn.length(), corners, half_window)
+  Polyline.through([drawn.points[0]] + means + [drawn.points[drawn.points.size - 1]])
+}
 
-  points.push(drawn.points[drawn.points.size - 1])
-  Polyline.through(points)
+// The window carries on round the ring, so the place where it was closed is a corner like any
+// other.
+fn smooth_ring(drawn: Polyline, window: F64) -> Polyline? {
+  if window >= drawn.length() { return none }
+
+  half_window = window / 2.0
+  laps = Polyline.through(drawn.points + drawn.points + drawn.points)
+    else panic("the line has two different points")
+  start = laps.mean_between(drawn.length() - half_window, drawn.length() + half_window)
+  means = moving_average(laps, drawn.length(), drawn.stations, half_window)
+  Polyline.through([start] + means + [start])
+}
+
+// `extended` is a line of the given length, continued for the same length past each end.
+fn moving_average(
+  extended: Polyline,
+  length: F64,
+  corners: [F64],
+  half_window: F64,
+) -> List<Point> {
+  sample_stations(length, corners, half_window).map(station => {
+    centre = length + station
+    extended.mean_between(centre - half_window, centre + half_window)
+  })
 }
 
 // Continues the line past each end with a copy that's turned half round that end. A window that
@@ -37,11 +60,11 @@ fn with_reflected_ends(line: Polyline) -> Polyline {
 
 // Evenly spaced stations between the ends, in order. Those with no corner in their window are left
 // out, as the average is straight there. So a small window on a long line costs no more.
-fn sample_stations(line: Polyline, half_window: F64) -> List<F64> {
-  steps = (line.length() / (2.0 * half_window) * samples_per_window).ceil()
-  step = line.length() / steps
+fn sample_stations(length: F64, corners: [F64], half_window: F64) -> List<F64> {
+  steps = (length / (2.0 * half_window) * samples_per_window).ceil()
+  step = length / steps
   var samples = List<F64>(), next = 1.0
-  for corner in line.stations[1..line.stations.size - 1] {
+  for corner in corners {
     first = max(next, ((corner - half_window) / step).floor())
     last = min(steps - 1.0, ((corner + half_window) / step).ceil())
     for index in whole(first)..=whole(last) { samples.push(F64(index) * step) }

@@ -1,8 +1,8 @@
-import ./helpers { Sketch, is_near, line, point, sketched, walk }
+import ./helpers { Sketch, distance_to_line, is_near, line, point, sketched, walk }
 
 fn smoothed(points: [Point], window: F64) -> Polyline {
   drawn = Polyline.through(points) else panic("the test's line has a length")
-  smooth(drawn, window) else panic("the test's line isn't a loop")
+  smooth(drawn, window) else panic("the test's line is longer than the window")
 }
 
 test "a straight line is unchanged, however unevenly it was drawn" {
@@ -37,7 +37,15 @@ test "a tiny window on a long line needs few points" {
   expect smoothed(line([(0.0, 0.0), (1e7, 0.0), (1e7, 1e7)]), 0.01).points.size < 140
 }
 
-test "a loop inside its window shrinks to nothing" {
+test "a ring is rounded where it was closed, like at its other corners" {
+  square = line([(0.0, 0.0), (100.0, 0.0), (100.0, 100.0), (0.0, 100.0), (0.0, 0.0)])
+  result = smoothed(square, 40.0)
+  expect result.is_ring()
+  expect is_near(result.at(0.0).point, point(5.0, 5.0))
+  expect is_near(result.at(result.length() / 2.0).point, point(95.0, 95.0))
+}
+
+test "a ring inside its window shrinks to nothing" {
   ring =
     Polyline.through(line([(0.0, 0.0), (9.0, 0.0), (0.0, 9.0), (0.0, 0.0)])) else panic("a ring")
   expect smooth(ring, 1000.0) is none
@@ -48,7 +56,9 @@ fn plain_mean(points: [Point], length: F64, station: F64, window: F64) -> Point 
   var sum = point(0.0, 0.0)
   for i in 0..200 {
     at = station + window * ((F64(i) + 0.5) / 200.0 - 0.5)
-    sum += if at < 0.0 {
+    sum += if points[0] == points[points.size - 1] {
+      walk(points, at.floor_mod(length))
+    } else if at < 0.0 {
       points[0] * 2 - walk(points, -at)
     } else if at > length {
       points[points.size - 1] * 2 - walk(points, 2.0 * length - at)
@@ -58,18 +68,6 @@ fn plain_mean(points: [Point], length: F64, station: F64, window: F64) -> Point 
   }
 
   sum / 200
-}
-
-fn distance_to_line(place: Point, points: [Point]) -> F64 {
-  var nearest = F64.infinity()
-  for i in 1..points.size {
-    span = points[i] - points[i - 1]
-    offset = place - points[i - 1]
-    share = (offset.x * span.x + offset.y * span.y) / (span.x * span.x + span.y * span.y)
-    nearest = min(nearest, (offset - span * share.clamp(0.0, 1.0)).length())
-  }
-
-  nearest
 }
 
 test "the result follows a plain moving average" (sketch: Sketch) {

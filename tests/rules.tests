@@ -1,0 +1,178 @@
+// Checks whole castings against the rules in NOTES.md, as a user of the package would, with
+// geometry that's written separately from the package's.
+
+import random
+import transects { Casting, Point, Settings, Survey, Transect, cast }
+import ../helpers { Sketch, distance_to_line, line, new_year, point, sketched }
+
+fn place_on(transect: Transect, distance: F64) -> Point {
+  transect.origin + transect.direction * distance
+}
+
+// From the origin to the farthest shoreline, or none if the transect reaches no shoreline.
+fn measuring_part(transect: Transect) -> List<Point>? {
+  if transect.crossings.is_empty() { return none }
+  var farthest = 0.0
+  for crossing in transect.crossings { farthest = max(farthest, crossing.distance) }
+  [transect.origin, place_on(transect, farthest)]
+}
+
+// Where the line from a to b crosses the one from c to d, unless they're nearly parallel.
+fn intersection(a: Point, b: Point, c: Point, d: Point) -> Point? {
+  (first, second, gap) = (b - a, d - c, c - a)
+  determinant = first.x * second.y - first.y * second.x
+  if determinant.abs() <= 1e-6 * first.length() * second.length() { return none }
+  along_first = (gap.x * second.y - gap.y * second.x) / determinant
+  along_second = (gap.x * first.y - gap.y * first.x) / determinant
+  if 0.0 <= along_first <= 1.0 and 0.0 <= along_second <= 1.0 {
+    a + first * along_first
+  } else {
+    none
+  }
+}
+
+fn expect_apart(transects: [Transect]) {
+  for other in transects {
+    part = measuring_part(other) else continue
+    for transect in transects {
+      if transect.number == other.number { continue }
+      whole = [transect.origin, place_on(transect, transect.length)]
+      expect intersection(whole[0], whole[1], part[0], part[1]) is none
+
+      // These catch two that overlap on one line.
+      expect whole.all(end => distance_to_line(end, part) > 1e-7)
+      expect part.all(end => distance_to_line(end, whole) > 1e-7)
+    }
+  }
+}
+
+fn expect_true_crossings(
+  transect: Transect,
+  is_trimmed: Bool,
+  shorelines: [List<Point>],
+  surveys: [Survey],
+) {
+  expect transect.crossings.map(crossing => crossing.date).is_sorted()
+  for crossing in transect.crossings {
+    expect 0.0 <= crossing.distance <= transect.length
+    expect crossing.date == surveys[crossing.survey].date
+    expect distance_to_line(place_on(transect, crossing.distance), shorelines[crossing.survey])
+      < 1e-5
+  }
+
+  end = place_on(transect, transect.length)
+  for index, shoreline in shorelines {
+    listed = transect.crossings
+      .filter(crossing => crossing.survey == index)
+      .map(crossing => place_on(transect, crossing.distance))
+
+    for i in 1..shoreline.size {
+      found = intersection(transect.origin, end, shoreline[i - 1], shoreline[i]) else continue
+      if listed.any(place => (place - found).length() < 1e-5) { continue }
+
+      // Only the ends are listed of a stretch where the shoreline runs along the transect, and
+      // trimming may have cut off its far end.
+      expect not listed.is_empty()
+      expect distance_to_line(found, if is_trimmed { listed + [end] } else { listed }) < 1e-5
+      expect distance_to_line(found + transect.direction * 0.01, shoreline) < 1e-5
+    }
+  }
+}
+
+// `uncut` is the same casting without shorelines, which has every transect at its full length.
+fn expect_explained(casting: Casting, uncut: [Transect]) {
+  expect casting.transects.map(transect => transect.number).is_sorted()
+  for original in uncut {
+    returned = casting.transects.filter(transect => transect.number == original.number)
+    expect returned.all(it => it.origin == original.origin and it.direction == original.direction)
+
+    lengths = returned.map(transect => transect.length)
+    adjustments = casting.adjustments.filter(adjustment => adjustment.transect == original.number)
+    [adjustment] = adjustments else {
+      expect adjustments == [] and lengths == [original.length]
+      continue
+    }
+
+    match adjustment.action {
+      :trimmed(length) => expect lengths == [length]
+      :dropped => expect lengths == []
+    }
+
+    neighbour = casting.transects.first_where(other => other.number == adjustment.reason.neighbour)
+      else panic("the neighbour wasn't returned")
+    obstacle = measuring_part(neighbour) else panic("the neighbour reaches no shoreline")
+    expect neighbour.number != original.number
+    expect distance_to_line(place_on(original, adjustment.reason.distance), obstacle) < 1e-5
+  }
+}
+
+fn checked_cast(baseline: [Point], shorelines: [List<Point>], settings: Settings) -> Casting {
+  var surveys = List<Survey>(), open_surveys = List<Survey>()
+  for index, shoreline in shorelines {
+    date = new_year(2000 + index * 7 % 3)
+    surveys.push(Survey.restricted(date, shoreline))
+    open_surveys.push(Survey.open(date, shoreline))
+  }
+
+  casting = cast(baseline, surveys, settings)
+  expect casting == cast(baseline, open_surveys, settings)
+  expect_apart(casting.transects)
+  for transect in casting.transects {
+    expect_true_crossings(transect, transect.length < settings.length, shorelines, surveys)
+  }
+
+  expect_explained(casting, cast(baseline, [], settings).transects)
+  casting
+}
+
+const frame = line([(-60.0, -60.0), (60.0, -60.0), (60.0, 60.0), (-60.0, 60.0), (-60.0, -60.0)])
+
+test "the rules hold for lines on a grid" (baseline: Sketch, first: Sketch, second: Sketch) {
+  if baseline.all(cell => cell == baseline[0]) { return }
+  shorelines = [sketched(first), frame, sketched(second)].filter(points => points.size >= 2)
+  settings = Settings { spacing: 10.0, length: 90.0, shore: :left, smoothing: each(0.01, 15.0) }
+  _ = checked_cast(sketched(baseline), shorelines, settings)
+}
+
+test "a transect may be trimmed partway along a shoreline that runs along it" {
+  baseline = sketched([(1, 4), (1, 2), (2, 2)])
+  shorelines = [sketched([(3, 4), (0, 4), (2, 4), (0, 0)]), sketched([(2, 4), (0, 0)]), frame]
+  settings = Settings { spacing: 10.0, length: 90.0, shore: :left, smoothing: 0.01 }
+  first = checked_cast(baseline, shorelines, settings).transects[0]
+  expect first.crossings.map(crossing => (crossing.survey, crossing.distance))
+    == [(0, 0.0), (1, 10.0)]
+}
+
+fn winding_line(edit rng: random.Rng, corner: Point, north: F64) -> List<Point> {
+  var points = List<Point>()
+  for i in 0..60 {
+    x = F64(i) * 20.0
+    wobble = point(rng.float(), rng.float()) * 25
+    points.push(corner + point(x, north + 120.0 * (x / 70.0).sin()) + wobble)
+  }
+
+  points
+}
+
+test "the rules hold on a winding coast, anywhere on the map" (seed: u64) {
+  var rng = random.new(seed), shorelines = List<List<Point>>()
+  corner = each(point(0.0, 0.0), point(-9.9e7, 9.9e7))
+  baseline = winding_line(edit rng, corner, 0.0)
+  for north in [150.0, 90.0, 120.0, 60.0] { shorelines.push(winding_line(edit rng, corner, north)) }
+
+  casting =
+    checked_cast(baseline, shorelines, Settings { spacing: 20.0, length: 300.0, shore: :left })
+  expect casting.adjustments.any(adjustment => adjustment.action is :trimmed(_))
+}
+
+test "the rules hold when every transect aims at the middle of an island" {
+  circle = List.filled_by(361, i => point(F64(i).to_radians().cos(), F64(i).to_radians().sin()))
+  baseline = circle.map(place => place * 100)
+  island = circle.map(place => place * 30)
+  casting =
+    checked_cast(baseline, [island], Settings { spacing: 10.0, length: 150.0, shore: :left })
+
+  // Every one keeps the near side of the island, including those where the ring was closed.
+  expect casting.transects.size == 63
+  expect casting.transects.all(transect => transect.crossings[0].distance.is_near(69.3, 0.1))
+}
