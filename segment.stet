@@ -1,5 +1,6 @@
 // A transect as a shape, and where other lines meet it.
 
+import ./bounds { Bounds }
 import ./geometry { Point, touching }
 
 // The direction is a unit vector.
@@ -10,8 +11,11 @@ pub data Stretch { near: F64, far: F64 }
 
 pub fn Segment.end(self) -> Point { @origin + @direction * @length }
 
+pub fn Segment.bounds(self) -> Bounds { Bounds.around(@origin, @end()) }
+
 // How far along this segment it first touches the other one.
 pub fn Segment.distance_to(self, other: Segment) -> F64? {
+  if not @bounds().overlaps(other.bounds()) { return none }
   @contact(other.origin, other.end())?.near
 }
 

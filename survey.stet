@@ -2,13 +2,15 @@
 // is distances along a segment.
 
 import time { Date }
+import ./bounds { Bounds, BoundsTree }
 import ./geometry { Point, largest_distance, touching }
 import ./segment { Segment, Stretch }
 
 // What's sealed can't be printed, traced, compared, encoded or passed to a port.
 sealed Restricted
 
-type Shoreline { points: List<Point> } where points.size >= 2
+// The boxes are made from the points, so they're sealed along with them.
+type Shoreline { points: List<Point>, edges: BoundsTree } where points.size >= 2
 
 // A seal can't be copied, so it's in a Frozen, which lets callers copy a Survey like any value.
 type Access = open(Shoreline) | restricted(Frozen<Restricted<Shoreline>>)
@@ -65,12 +67,14 @@ internal fn Survey.distances_along(self, segment: Segment) -> List<F64> {
 fn Shoreline.through(points: [Point]) -> Shoreline {
   if points.size < 2 { fail SurveyError.too_few_points }
   if not points.all(point => point.is_on_map()) { fail SurveyError.point_off_map }
-  Shoreline { points: copy points }
+
+  edges = List.filled_by(points.size - 1, edge => Bounds.around(points[edge], points[edge + 1]))
+  Shoreline { points: copy points, edges: BoundsTree.new(edges) }
 }
 
 fn Shoreline.distances_along(self, segment: Segment) -> List<F64> {
   var contacts = List<Stretch>()
-  for edge in 0..@points.size - 1 {
+  for edge in @edges.overlapping(segment.bounds()) {
     if segment.contact(@points[edge], @points[edge + 1]) is some(contact) { contacts.push(contact) }
   }
 

@@ -3,6 +3,7 @@
 // A transect's *reach* is the distance to the farthest shoreline that it keeps. No other transect
 // may cross it within that, but what's beyond measures nothing, and may be crossed.
 
+import ./bounds { BoundsTree }
 import ./geometry { Point, touching }
 import ./measuring { Transect }
 import ./segment { Segment }
@@ -40,10 +41,11 @@ Adjustment is Shown {
 
 // Each transect's number is its position in the list.
 pub fn untangle(transects: [Transect]) -> (List<Transect>, List<Adjustment>) {
-  reaches = settle_reaches(transects)
+  tree = BoundsTree.new(transects.map(transect => transect.segment().bounds()))
+  reaches = settle_reaches(transects, tree)
   var kept = List<Transect>(), adjustments = List<Adjustment>()
   for number, transect in transects {
-    reason = first_conflict(transects, reaches, number) else {
+    reason = first_conflict(transects, tree, reaches, number) else {
       kept.push(transect)
       continue
     }
@@ -73,11 +75,11 @@ pub fn untangle(transects: [Transect]) -> (List<Transect>, List<Adjustment>) {
 // that runs along the coast gives way, and doesn't cut off all those that it passes.
 //
 // A reach is final once it's given, so nothing gives way to a part that's removed later.
-fn settle_reaches(transects: [Transect]) -> List<F64?> {
+fn settle_reaches(transects: [Transect], tree: BoundsTree) -> List<F64?> {
   var reaches = List<F64?>.filled(transects.size, none)
   numbers = List.filled_by(transects.size, number => number)
   for number in numbers.sorted_by(number => transects[number].farthest() else 0.0) {
-    reaches[number] = match first_conflict(transects, reaches, number) {
+    reaches[number] = match first_conflict(transects, tree, reaches, number) {
       some(conflict) => farthest_before(transects[number], conflict.distance)
       none => transects[number].farthest()
     }
@@ -87,10 +89,15 @@ fn settle_reaches(transects: [Transect]) -> List<F64?> {
 }
 
 // Where a transect, at its full length, first meets another within that one's reach.
-fn first_conflict(transects: [Transect], reaches: [F64?], number: Size) -> Conflict? {
+fn first_conflict(
+  transects: [Transect],
+  tree: BoundsTree,
+  reaches: [F64?],
+  number: Size,
+) -> Conflict? {
   segment = transects[number].segment()
   var first: Conflict? = none
-  for neighbour in 0..transects.size {
+  for neighbour in tree.overlapping(segment.bounds()) {
     if neighbour == number { continue }
     reach = reaches[neighbour] else continue
     obstacle = Segment { ..transects[neighbour].segment(), length: reach }

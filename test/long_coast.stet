@@ -1,0 +1,34 @@
+// Casts along 500 km of winding coast, against 20 surveys with a point every 5 metres. The coast
+// runs diagonally, which is the worst case for bounding boxes.
+
+import time { Date }
+import transects { Point, Settings, Survey, cast }
+
+const coast_length = 500_000.0
+const survey_count = 20
+
+fn coast(point_count: Int, inland: F64) -> List<Point> {
+  List.filled_by(point_count + 1, i => {
+    along = coast_length * F64(i) / F64(point_count)
+    across = inland + 400.0 * (along / 450.0).sin() + 3.0 * (along / 17.0).sin()
+    Point { x: 400_000.0, y: 5_000_000.0 }
+      + Point { x: along - across, y: along + across } / 2.0.sqrt()
+  })
+}
+
+fn main() -> u8 {
+  var surveys = List<Survey>()
+  for index in 0..survey_count {
+    date = Date.of(2020 - index, 6, 1) else panic("a valid date")
+    surveys.push(Survey.restricted(date, coast(100_000, 500.0 - 5.0 * F64(index))))
+  }
+
+  settings = Settings { spacing: 5.0, length: 1000.0, shore: :left, smoothing: 250.0 }
+  started = Clock.monotonic()
+  casting = cast(coast(10_000, 0.0), surveys, settings)
+  complete = casting.transects.count(transect => transect.crossings.size >= survey_count)
+  Console.print("{casting.transects.size} transects in {Clock.monotonic() - started}")
+  Console.print("{complete} cross every shoreline, {casting.adjustments.size} were adjusted")
+
+  if complete > 80_000 and not casting.adjustments.is_empty() { 0 } else { 1 }
+}
