@@ -1,7 +1,7 @@
 // A transect, and the shoreline crossings that are measured along it.
 
 import time { Date }
-import ./geometry { Point }
+import ./geometry { Point, touching }
 import ./segment { Segment }
 import ./survey { Survey }
 
@@ -41,8 +41,13 @@ internal fn Transect.segment(self) -> Segment {
   Segment { origin: @origin, direction: @direction, length: @length }
 }
 
-internal fn Transect.trimmed_to(self, length: F64) -> Transect {
-  Transect { ..self, length, crossings: @crossings.filter(crossing => crossing.distance <= length) }
+// The part up to the farthest shoreline, which is all that measures anything.
+internal fn Transect.core(self) -> Transect? { Transect { ..self, length: try @farthest() } }
+
+// The part up to the last shoreline that's short of the limit.
+internal fn Transect.core_before(self, limit: F64) -> Transect? {
+  crossings = @crossings.filter(crossing => crossing.distance + touching < limit)
+  Transect { ..self, crossings }.core()
 }
 
 // The sort is stable, so crossings with the same date stay in order of survey, and then of

@@ -1,12 +1,11 @@
 // Trims or drops the transects that would cross.
 //
-// A transect's *reach* is the distance to the farthest shoreline that it keeps. No other transect
-// may cross it within that, but what's beyond measures nothing, and may be crossed.
+// A transect's *core* is the part up to the farthest shoreline that it keeps. No other transect may
+// cross that, but what's beyond it measures nothing, and may be crossed.
 
 import ./bounds { BoundsTree }
-import ./geometry { Point, touching }
+import ./geometry { Point }
 import ./measuring { Transect }
-import ./segment { Segment }
 
 // A trimmed transect ends at the last shoreline before the conflict, and this holds its new length.
 // If there's no such shoreline, it's dropped.
@@ -42,66 +41,51 @@ Adjustment is Shown {
 // Each transect's number is its position in the list.
 pub fn untangle(transects: [Transect]) -> (List<Transect>, List<Adjustment>) {
   tree = BoundsTree.new(transects.map(transect => transect.segment().bounds()))
-  reaches = settle_reaches(transects, tree)
+  cores = settle_cores(transects, tree)
   var kept = List<Transect>(), adjustments = List<Adjustment>()
   for number, transect in transects {
-    reason = first_conflict(transects, tree, reaches, number) else {
+    if first_conflict(transect, cores, tree) is some(reason) {
+      if cores[number] is some(core) { kept.push(core) }
+      adjustments.push(describe(transect, cores[number], reason))
+    } else {
       kept.push(transect)
-      continue
     }
-
-    var action = Action.dropped, lost_crossings = transect.crossings.size
-    if reaches[number] is some(reach) {
-      trimmed = transect.trimmed_to(reach)
-      action = :trimmed(reach)
-      lost_crossings -= trimmed.crossings.size
-      kept.push(trimmed)
-    }
-
-    adjustments.push(Adjustment {
-      transect: number,
-      origin: transect.origin,
-      action,
-      reason,
-      lost_crossings,
-    })
   }
 
   (kept, adjustments)
 }
 
-// Gives each transect in turn as much reach as those before it have left room for. The one whose
+// Gives each transect in turn as long a core as those before it have left room for. The one whose
 // farthest shoreline is nearest goes first, as it meets the coast most squarely. So a stray one
 // that runs along the coast gives way, and doesn't cut off all those that it passes.
 //
-// A reach is final once it's given, so nothing gives way to a part that's removed later.
-fn settle_reaches(transects: [Transect], tree: BoundsTree) -> List<F64?> {
-  var reaches = List<F64?>.filled(transects.size, none)
-  numbers = List.filled_by(transects.size, number => number)
-  for number in numbers.sorted_by(number => transects[number].farthest() else 0.0) {
-    reaches[number] = match first_conflict(transects, tree, reaches, number) {
-      some(conflict) => farthest_before(transects[number], conflict.distance)
-      none => transects[number].farthest()
+// A core is final once it's given, so nothing gives way to a part that's removed later.
+fn settle_cores(transects: [Transect], tree: BoundsTree) -> List<Transect?> {
+  var cores = List<Transect?>.filled(transects.size, none)
+  for number in nearest_first(transects) {
+    transect = transects[number]
+    cores[number] = match first_conflict(transect, cores, tree) {
+      some(conflict) => transect.core_before(conflict.distance)
+      none => transect.core()
     }
   }
 
-  reaches
+  cores
 }
 
-// Where a transect, at its full length, first meets another within that one's reach.
-fn first_conflict(
-  transects: [Transect],
-  tree: BoundsTree,
-  reaches: [F64?],
-  number: Size,
-) -> Conflict? {
-  segment = transects[number].segment()
+fn nearest_first(transects: [Transect]) -> List<Size> {
+  numbers = List<Size>.filled_by(transects.size, number => number)
+  numbers.sorted_by(number => transects[number].farthest() else 0.0)
+}
+
+// Where a transect, at its full length, first meets the core of another.
+fn first_conflict(transect: Transect, cores: [Transect?], tree: BoundsTree) -> Conflict? {
+  segment = transect.segment()
   var first: Conflict? = none
   for neighbour in tree.overlapping(segment.bounds()) {
-    if neighbour == number { continue }
-    reach = reaches[neighbour] else continue
-    obstacle = Segment { ..transects[neighbour].segment(), length: reach }
-    distance = segment.distance_to(obstacle) else continue
+    if neighbour == transect.number { continue }
+    core = cores[neighbour] else continue
+    distance = segment.distance_to(core.segment()) else continue
     if first is some(conflict) and conflict.distance <= distance { continue }
     first = Conflict { neighbour, distance }
   }
@@ -109,7 +93,12 @@ fn first_conflict(
   first
 }
 
-fn farthest_before(transect: Transect, limit: F64) -> F64? {
-  clear = transect.crossings.filter(crossing => crossing.distance + touching < limit)
-  clear.max_by(crossing => crossing.distance)?.distance
+fn describe(transect: Transect, remainder: Transect?, reason: Conflict) -> Adjustment {
+  Adjustment {
+    transect: transect.number,
+    origin: transect.origin,
+    action: if remainder is some(core) { :trimmed(core.length) } else { :dropped },
+    reason,
+    lost_crossings: transect.crossings.size - (remainder?.crossings.size else 0),
+  }
 }
