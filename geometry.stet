@@ -17,6 +17,10 @@ internal fn Point.is_on_map(self) -> Bool {
   @x.abs() <= largest_distance and @y.abs() <= largest_distance
 }
 
+internal fn Point.is_finite(self) -> Bool { @x.is_finite() and @y.is_finite() }
+
+internal fn Point.has_nan(self) -> Bool { @x.is_nan() or @y.is_nan() }
+
 pub fn Point.dot(self, other: Point) -> F64 { @x * other.x + @y * other.y }
 
 pub fn Point.length(self) -> F64 { @dot(self).sqrt() }

@@ -2,7 +2,7 @@
 
 import time { Date }
 import ./geometry { Point, touching }
-import ./segment { Segment }
+import ./segment { Segment, is_drawable }
 import ./survey { Survey }
 
 pub data Crossing {
@@ -25,15 +25,22 @@ pub data Transect {
 
   // Oldest first. A shoreline may be crossed once, several times or not at all.
   crossings: List<Crossing>,
-}
+} where is_drawable(origin, direction, length)
 
 pub fn measure(number: Size, segment: Segment, surveys: [Survey]) -> Transect {
+  claim result.number == number and result.is_well_formed()
+
   Segment { origin, direction, length } = segment
   Transect { number, origin, direction, length, crossings: crossings_along(segment, surveys) }
 }
 
 // The distance to the farthest shoreline that it crosses, if it crosses any.
 pub fn Transect.farthest(self) -> F64? {
+  claim (result is none) == @crossings.is_empty()
+  claim if @is_well_formed() and result is some(farthest) {
+    every crossing in @crossings { crossing.distance <= farthest }
+  }
+
   @crossings.max_by(crossing => crossing.distance)?.distance
 }
 
@@ -42,10 +49,18 @@ internal fn Transect.segment(self) -> Segment {
 }
 
 // The part up to the farthest shoreline, which is all that measures anything.
-internal fn Transect.core(self) -> Transect? { Transect { ..self, length: try @farthest() } }
+internal fn Transect.core(self) -> Transect? {
+  claim if @is_well_formed() and result is some(core) { core.is_core_of(self) }
+
+  Transect { ..self, length: try @farthest() }
+}
 
 // The part up to the last shoreline that's short of the limit.
 internal fn Transect.core_before(self, limit: F64) -> Transect? {
+  claim if @is_well_formed() and result is some(core) {
+    core.is_core_of(self) and core.length + touching < limit
+  }
+
   crossings = @crossings.filter(crossing => crossing.distance + touching < limit)
   Transect { ..self, crossings }.core()
 }
@@ -54,6 +69,7 @@ internal fn Transect.core_before(self, limit: F64) -> Transect? {
 // distance.
 fn crossings_along(segment: Segment, surveys: [Survey]) -> List<Crossing> {
   claim is_in_date_order(result)
+  claim every crossing in result { 0.0 <= crossing.distance <= segment.length }
   claim every crossing in result {
     crossing.survey < surveys.size and crossing.date == surveys[crossing.survey].date
   }
@@ -73,4 +89,24 @@ pub spec fn is_in_date_order(crossings: [Crossing]) -> Bool {
   every later in 0..crossings.size {
     every earlier in 0..later { crossings[earlier].date <= crossings[later].date }
   }
+}
+
+pub spec fn Transect.is_well_formed(self) -> Bool {
+  is_in_date_order(@crossings)
+    and every crossing in @crossings { 0.0 <= crossing.distance <= @length }
+}
+
+pub spec fn Transect.is_core_of(self, whole: Transect) -> Bool {
+  @is_well_formed()
+    and @number == whole.number
+    and identical(@farthest(), some(@length))
+    and identical(@origin, whole.origin)
+    and identical(@direction, whole.direction)
+    and @length <= whole.length
+}
+
+// Whether this transect, anywhere along it, crosses the other before the other's farthest
+// shoreline.
+pub spec fn Transect.cuts_off(self, other: Transect) -> Bool {
+  other.core() is some(core) and @segment().crosses(core.segment())
 }

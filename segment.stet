@@ -1,15 +1,26 @@
 // A transect as a shape, and where other lines meet it.
 
-import ./bounds { Bounds }
+part proofs/segment
+
+import ./bounds { Bounds, covers_what_is_between, is_between }
 import ./geometry { Point, touching }
 
 // The direction is a unit vector.
 pub data Segment { origin: Point, direction: Point, length: F64 }
+  where is_drawable(origin, direction, length)
+
+pub fn is_drawable(origin: Point, direction: Point, length: F64) -> Bool {
+  origin.is_finite() and direction.is_finite() and length.is_finite() and length >= 0.0
+}
 
 // Part of a segment, as distances from its origin. It's one place unless a line runs along it.
 pub data Stretch { near: F64, far: F64 }
 
-pub fn Segment.end(self) -> Point { @origin + @direction * @length }
+pub fn Segment.end(self) -> Point {
+  claim not result.has_nan()
+
+  @origin + @direction * @length
+}
 
 pub fn Segment.bounds(self) -> Bounds { Bounds.around(@origin, @end()) }
 
@@ -21,6 +32,8 @@ pub fn Segment.distance_to(self, other: Segment) -> F64? {
 
 // Where the straight line between two points touches this segment.
 pub fn Segment.contact(self, a: Point, b: Point) -> Stretch? {
+  claim if result is some(stretch) { @holds(stretch) }
+
   found = try @contact_if_endless(a, b)
   if not (found.near <= @length + touching and found.far >= -touching) { return none }
 
@@ -49,3 +62,12 @@ fn only_at(distance: F64) -> Stretch { Stretch { near: distance, far: distance }
 fn Segment.along(self, point: Point) -> F64 { @direction.dot(point - @origin) }
 
 fn Segment.leftward(self, point: Point) -> F64 { @direction.turned_left().dot(point - @origin) }
+
+pub spec fn Segment.holds(self, stretch: Stretch) -> Bool {
+  0.0 <= stretch.near <= @length and 0.0 <= stretch.far <= @length
+}
+
+// Each is found to touch the other, as they are whenever they share a point.
+pub spec fn Segment.crosses(self, other: Segment) -> Bool {
+  @distance_to(other) is not none and other.distance_to(self) is not none
+}

@@ -58,6 +58,8 @@ pub fn Survey.points(self) -> List<Point>? {
 
 // The distances at which the shoreline meets the segment, nearest first.
 internal fn Survey.distances_along(self, segment: Segment) -> List<F64> {
+  claim every distance in result { 0.0 <= distance <= segment.length }
+
   match @access {
     :open(shoreline) => shoreline.distances_along(segment)
     :restricted(hidden) => (reveal hidden.value).distances_along(segment)
@@ -73,8 +75,12 @@ fn Shoreline.through(points: [Point]) -> Shoreline {
 }
 
 fn Shoreline.distances_along(self, segment: Segment) -> List<F64> {
+  claim every distance in result { 0.0 <= distance <= segment.length }
+
   var contacts = List<Stretch>()
   for edge in @edges.overlapping(segment.bounds()) {
+    invariant every contact in contacts { segment.holds(contact) }
+
     if segment.contact(@points[edge], @points[edge + 1]) is some(contact) { contacts.push(contact) }
   }
 
@@ -83,8 +89,20 @@ fn Shoreline.distances_along(self, segment: Segment) -> List<F64> {
 
 // Joins the stretches that touch, so that a point that two edges share is counted once.
 fn joined(stretches: [Stretch]) -> List<Stretch> {
+  claim every segment: Segment {
+    if (every stretch in stretches { segment.holds(stretch) }) {
+      every stretch in result { segment.holds(stretch) }
+    }
+  }
+
   var separate = List<Stretch>()
   for stretch in stretches.sorted_by(stretch => stretch.near) {
+    invariant every segment: Segment {
+      if (every given in stretches { segment.holds(given) }) {
+        every done in separate { segment.holds(done) }
+      }
+    }
+
     if edit separate.last() is some(last) and stretch.near <= last.far + touching {
       last.far = max(last.far, stretch.far)
     } else {

@@ -11,7 +11,7 @@ import ./polyline { Polyline }
 import ./segment { Segment }
 import ./smoothing { smooth }
 import ./survey
-import ./untangling { untangle }
+import ./untangling { are_as_cast, are_untangled, untangle }
 
 pub type Point = geometry.Point
 pub type Survey = survey.Survey
@@ -77,6 +77,8 @@ pub fn cast(baseline: [Point], surveys: [Survey], settings: Settings) -> Casting
     every transect in result.transects { is_in_date_order(transect.crossings) }
   }
 
+  claim if succeeds { are_untangled(result.transects) }
+
   check_range(:spacing, settings.spacing)
   check_range(:length, settings.length)
   if settings.smoothing is some(smoothing) { check_range(:smoothing, smoothing) }
@@ -86,6 +88,8 @@ pub fn cast(baseline: [Point], surveys: [Survey], settings: Settings) -> Casting
 
   var measured = List<Transect>()
   for number, segment in lay_out(smoothed, settings) {
+    invariant measured.size == number and are_as_cast(measured)
+
     measured.push(measure(number, segment, surveys))
   }
 

@@ -3,9 +3,12 @@
 // A transect's *core* is the part up to the farthest shoreline that it keeps. No other transect may
 // cross that, but what's beyond it measures nothing, and may be crossed.
 
+part proofs/untangling
+
 import ./bounds { BoundsTree }
-import ./geometry { Point }
+import ./geometry { Point, touching }
 import ./measuring { Transect }
+import ./segment { start_is_covered, start_stops_short }
 
 // A trimmed transect ends at the last shoreline before the conflict, and this holds its new length.
 // If there's no such shoreline, it's dropped.
@@ -38,12 +41,21 @@ Adjustment is Shown {
   }
 }
 
-// Each transect's number is its position in the list.
 pub fn untangle(transects: [Transect]) -> (List<Transect>, List<Adjustment>) {
+  proved require are_as_cast(transects)
+
+  claim every transect in result.0 { transect.is_well_formed() }
+  claim are_untangled(result.0)
+  claim every transect in transects { is_accounted_for(transect, result.0, result.1) }
+
   tree = BoundsTree.new(transects.map(transect => transect.segment().bounds()))
   cores = settle_cores(transects, tree)
   var kept = List<Transect>(), adjustments = List<Adjustment>()
   for number, transect in transects {
+    invariant every done in kept { done.number < number and is_clear(done, cores) }
+    invariant are_in_order(kept)
+    invariant every done in transects[..number] { is_accounted_for(done, kept, adjustments) }
+
     if first_conflict(transect, cores, tree) is some(reason) {
       if cores[number] is some(core) { kept.push(core) }
       adjustments.push(describe(transect, cores[number], reason))
@@ -61,31 +73,61 @@ pub fn untangle(transects: [Transect]) -> (List<Transect>, List<Adjustment>) {
 //
 // A core is final once it's given, so nothing gives way to a part that's removed later.
 fn settle_cores(transects: [Transect], tree: BoundsTree) -> List<Transect?> {
+  proved require are_as_cast(transects), is_tree_of(tree, transects)
+
+  claim are_cores_of(result, transects) and are_covered(result, tree) and are_apart(result)
+  claim every transect in transects { is_settled(transect, result) }
+
   var cores = List<Transect?>.filled(transects.size, none)
-  for number in nearest_first(transects) {
+  order = nearest_first(transects)
+  for done, number in order {
+    invariant are_cores_of(cores, transects) and are_covered(cores, tree) and are_apart(cores)
+    invariant every turn in 0..done { is_settled(transects[order[turn]], cores) }
+    invariant every turn in done..order.size { cores[order[turn]] is none }
+
     transect = transects[number]
-    cores[number] = match first_conflict(transect, cores, tree) {
+    core = match first_conflict(transect, cores, tree) {
       some(conflict) => transect.core_before(conflict.distance)
       none => transect.core()
     }
+
+    proof fits_among(core, transect, cores)
+    cores[number] = core
   }
 
   cores
 }
 
 fn nearest_first(transects: [Transect]) -> List<Size> {
+  claim every number in 0..transects.size { result.has(number) }
+  claim every later in 0..result.size {
+    result[later] < transects.size
+      and every earlier in 0..later { result[earlier] != result[later] }
+  }
+
   numbers = List<Size>.filled_by(transects.size, number => number)
   numbers.sorted_by(number => transects[number].farthest() else 0.0)
 }
 
 // Where a transect, at its full length, first meets the core of another.
 fn first_conflict(transect: Transect, cores: [Transect?], tree: BoundsTree) -> Conflict? {
-  segment = transect.segment()
+  proved require are_covered(cores, tree)
+
+  claim if result is some(conflict) { is_blocked_by(transect, cores, conflict.neighbour) }
+  claim every neighbour in 0..cores.size {
+    if neighbour != transect.number
+        and cores[neighbour] is some(core)
+        and transect.segment().distance_to(core.segment()) is some(distance) {
+      result is some(conflict) and conflict.distance <= distance
+    }
+  }
+
+  whole = transect.segment()
   var first: Conflict? = none
-  for neighbour in tree.overlapping(segment.bounds()) {
+  for neighbour in tree.overlapping(whole.bounds()) {
     if neighbour == transect.number { continue }
     core = cores[neighbour] else continue
-    distance = segment.distance_to(core.segment()) else continue
+    distance = whole.distance_to(core.segment()) else continue
     if first is some(conflict) and conflict.distance <= distance { continue }
     first = Conflict { neighbour, distance }
   }
@@ -101,4 +143,21 @@ fn describe(transect: Transect, remainder: Transect?, reason: Conflict) -> Adjus
     reason,
     lost_crossings: transect.crossings.size - (remainder?.crossings.size else 0),
   }
+}
+
+// Each transect's number is its position in the list.
+pub spec fn are_as_cast(transects: [Transect]) -> Bool {
+  every number, transect in transects { transect.number == number and transect.is_well_formed() }
+}
+
+pub spec fn are_untangled(transects: [Transect]) -> Bool {
+  every i, one in transects {
+    every j, other in transects { i == j or not one.cuts_off(other) }
+  }
+}
+
+// It's returned just as it was cast, or else an adjustment names it.
+pub spec fn is_accounted_for(cast: Transect, kept: [Transect], adjustments: [Adjustment]) -> Bool {
+  (any transect in kept { identical(transect, cast) })
+    or any adjustment in adjustments { adjustment.transect == cast.number }
 }

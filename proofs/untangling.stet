@@ -1,0 +1,93 @@
+// What's true of the cores as they're settled, which shows that the transects end up apart.
+
+part of untangling
+
+spec fn are_covered(cores: [Transect?], tree: BoundsTree) -> Bool {
+  cores.size == tree.boxes.size and every number in 0..cores.size {
+    if cores[number] is some(core) { tree.boxes[number].covers(core.segment().bounds()) }
+  }
+}
+
+spec fn is_blocked_by(transect: Transect, cores: [Transect?], neighbour: Int) -> Bool {
+  0 <= neighbour < cores.size
+    and neighbour != transect.number
+    and cores[neighbour] is some(core)
+    and transect.segment().distance_to(core.segment()) is not none
+}
+
+spec fn are_in_order(transects: [Transect]) -> Bool {
+  every later in 0..transects.size {
+    every earlier in 0..later { transects[earlier].number < transects[later].number }
+  }
+}
+
+spec fn is_tree_of(tree: BoundsTree, transects: [Transect]) -> Bool {
+  tree.boxes.size == transects.size and every number, transect in transects {
+    identical(tree.boxes[number], transect.segment().bounds())
+  }
+}
+
+spec fn are_cores_of(cores: [Transect?], transects: [Transect]) -> Bool {
+  cores.size == transects.size and every number in 0..cores.size {
+    if cores[number] is some(core) { core.is_core_of(transects[number]) }
+  }
+}
+
+spec fn are_apart(cores: [Transect?]) -> Bool {
+  every number in 0..cores.size {
+    if cores[number] is some(core) { crosses_no_other(core, number, cores) }
+  }
+}
+
+spec fn crosses_no_other(transect: Transect, number: Int, cores: [Transect?]) -> Bool {
+  every neighbour in 0..cores.size {
+    if neighbour != number and cores[neighbour] is some(core) {
+      not transect.segment().crosses(core.segment())
+    }
+  }
+}
+
+// It has kept all of its shorelines, unless a neighbour is in its way.
+spec fn is_settled(transect: Transect, cores: [Transect?]) -> Bool {
+  transect.number < cores.size
+    and (identical(cores[transect.number], transect.core())
+      or any neighbour in 0..cores.size { is_blocked_by(transect, cores, neighbour) })
+}
+
+spec fn is_clear(transect: Transect, cores: [Transect?]) -> Bool {
+  transect.is_well_formed()
+    and transect.number < cores.size
+    and identical(cores[transect.number], transect.core())
+    and crosses_no_other(transect, transect.number, cores)
+}
+
+// A core that stops short of its transect's first conflict crosses no other core.
+proof fn fits_among(found: Transect?, transect: Transect, cores: [Transect?]) {
+  require if found is some(core) {
+    core.is_core_of(transect) and every neighbour in 0..cores.size {
+      if neighbour != transect.number
+          and cores[neighbour] is some(other)
+          and transect.segment().distance_to(other.segment()) is some(distance) {
+        core.length + touching < distance
+      }
+    }
+  }
+
+  claim if found is some(core) {
+    transect.segment().bounds().covers(core.segment().bounds())
+      and crosses_no_other(core, transect.number, cores)
+  }
+
+  if found is some(core) {
+    start_is_covered(core.segment(), transect.segment())
+    prove every neighbour in 0..cores.size {
+      if neighbour != transect.number and cores[neighbour] is some(other) {
+        core.segment().distance_to(other.segment()) is none
+      }
+    } by {
+      if neighbour != transect.number and cores[neighbour] is some(other) {
+        start_stops_short(core.segment(), transect.segment(), other.segment())
+      }
+    }
+  }
+}
