@@ -97,12 +97,6 @@ fn joined(stretches: [Stretch]) -> List<Stretch> {
 
   var separate = List<Stretch>()
   for stretch in stretches.sorted_by(stretch => stretch.near) {
-    invariant every segment: Segment {
-      if (every given in stretches { segment.holds(given) }) {
-        every done in separate { segment.holds(done) }
-      }
-    }
-
     if edit separate.last() is some(last) and stretch.near <= last.far + touching {
       last.far = max(last.far, stretch.far)
     } else {

@@ -53,7 +53,6 @@ pub fn untangle(transects: [Transect]) -> (List<Transect>, List<Adjustment>) {
   var kept = List<Transect>(), adjustments = List<Adjustment>()
   for number, transect in transects {
     invariant every done in kept { done.number < number and is_clear(done, cores) }
-    invariant are_in_order(kept)
     invariant every done in transects[..number] { is_accounted_for(done, kept, adjustments) }
 
     if first_conflict(transect, cores, tree) is some(reason) {

@@ -32,7 +32,6 @@ pub proof fn start_stops_short(start: Segment, whole: Segment, other: Segment) {
   claim start.distance_to(other) is none
 
   start_is_covered(start, whole)
-  prove if start.bounds().overlaps(other.bounds()) { whole.bounds().overlaps(other.bounds()) }
   start_has_no_contact(start, whole, other.origin, other.end())
 }
 

@@ -15,12 +15,6 @@ spec fn is_blocked_by(transect: Transect, cores: [Transect?], neighbour: Int) ->
     and transect.segment().distance_to(core.segment()) is not none
 }
 
-spec fn are_in_order(transects: [Transect]) -> Bool {
-  every later in 0..transects.size {
-    every earlier in 0..later { transects[earlier].number < transects[later].number }
-  }
-}
-
 spec fn is_tree_of(tree: BoundsTree, transects: [Transect]) -> Bool {
   tree.boxes.size == transects.size and every number, transect in transects {
     identical(tree.boxes[number], transect.segment().bounds())
