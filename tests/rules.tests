@@ -176,3 +176,13 @@ test "the rules hold when every transect aims at the middle of an island" {
   expect casting.transects.size == 63
   expect casting.transects.all(transect => transect.crossings[0].distance.is_near(69.3, 0.1))
 }
+
+test "distances at the ends of their ranges are accepted" {
+  size = each(0.02, 100.0, 4e7)
+  corner = each(point(0.0, 0.0), point(-1e8, -1e8))
+  baseline = line([(0.0, 0.0), (1.0, 0.0), (1.0, 1.0)]).map(place => corner + place * size)
+  shore = line([(0.0, 0.3), (0.7, 0.3), (0.7, 1.0)]).map(place => corner + place * size)
+  spacing = each(size / 2.0, 1e8)
+  settings = Settings { spacing, length: each(0.01, 1e8), shore: :left, smoothing: each(0.01, 1e8) }
+  expect not checked_cast(baseline, [shore], settings).transects.is_empty()
+}
