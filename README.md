@@ -66,4 +66,4 @@ Two transects conflict if they'd cross before the farthest shoreline of either. 
 
 **Only tested,** by examples and against separately written geometry on generated coasts: the smoothing; that origins lie on the smoothed baseline at the spacing and at right angles; that the listed crossings are the true ones; which transect gives way, and its reason; and that valid input is accepted.
 
-test/long_coast.stet casts 114,000 transects against two million surveyed points, in about 3 seconds and 400 MB.
+test/long_coast.stet casts 114,000 transects against two million surveyed points, in about 3 seconds and 500 MB.
