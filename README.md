@@ -62,7 +62,7 @@ Two transects conflict if they'd cross before the farthest shoreline of either. 
 - The step that trims and drops passes each transect on unchanged, or names it in an adjustment.
 - A survey that's made as restricted gives none from `points()`.
 
-**Enforced by the compiler:** only survey.stet can read a restricted survey's points, which it does in one place, to work out distances. No other code can print, trace, compare or encode them. A `SurveyError` holds no data.
+**Enforced by the compiler:** a restricted survey keeps its points inside a sealed function that gives distances. No code, even in this package, can read, print, trace or encode them. A `SurveyError` holds no data.
 
 **Only tested,** by examples and against separately written geometry on generated coasts: the smoothing; that origins lie on the smoothed baseline at the spacing and at right angles; that the listed crossings are the true ones; which transect gives way, and its reason; and that valid input is accepted.
 

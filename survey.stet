@@ -1,5 +1,4 @@
-// Surveyed shorelines. Only this module can look inside a restricted one, and all that it lets out
-// is distances along a segment.
+// Surveyed shorelines. All that a restricted one lets out is distances along a segment.
 
 import time { Date }
 import ./bounds { Bounds, BoundsTree }
@@ -9,11 +8,18 @@ import ./segment { Segment, Stretch }
 // What's sealed can't be printed, traced, compared, encoded or passed to a port.
 sealed Restricted
 
-// The boxes are made from the points, so they're sealed along with them.
+// The boxes are made from the points, so they're hidden along with them.
 type Shoreline { points: List<Point>, edges: BoundsTree } where points.size >= 2
 
+// A shoreline that can only be measured. No code can read a stored function's arguments, so even
+// revealing the seal doesn't reach the points.
+type Gauge { distances_along: fn(Segment) -> List<F64> }
+  claim every segment: Segment {
+    every distance in @distances_along(segment) { 0.0 <= distance <= segment.length }
+  }
+
 // A seal can't be copied, so it's in a Frozen, which lets callers copy a Survey like any value.
-type Access = open(Shoreline) | restricted(Frozen<Restricted<Shoreline>>)
+type Access = open(Shoreline) | restricted(Frozen<Restricted<Gauge>>)
 
 // One unbroken shoreline, as it was on one day.
 pub type Survey { pub readonly date: Date, access: Access }
@@ -32,16 +38,30 @@ SurveyError is Shown {
 
 // A survey whose points may be passed on.
 pub fn Survey.open(date: Date, points: [Point]) -> Survey fails SurveyError {
+  claim fails == not is_shoreline(points)
   claim if succeeds { result.date == date and not result.is_restricted() }
+  claim if succeeds { result.points() is some(kept) and identical(kept, points) }
 
   Survey { date, access: :open(Shoreline.through(points)) }
 }
 
 // A survey whose points can't be read back.
 pub fn Survey.restricted(date: Date, points: [Point]) -> Survey fails SurveyError {
+  claim fails == not is_shoreline(points)
   claim if succeeds { result.date == date and result.is_restricted() }
 
-  Survey { date, access: :restricted(Frozen.of(Restricted(Shoreline.through(points)))) }
+  // It keeps nothing but the date outside the seal.
+  claim if succeeds { identical(result, Survey { date, access: result.access }) }
+
+  // Restricting a survey makes no difference to what's measured.
+  claim if succeeds {
+    every segment: Segment {
+      identical(result.distances_along(segment), Survey.open(date, points).distances_along(segment))
+    }
+  }
+
+  gauge = Gauge { distances_along: Shoreline.distances_along(Shoreline.through(points), _) }
+  Survey { date, access: :restricted(Frozen.of(Restricted(gauge))) }
 }
 
 pub fn Survey.is_restricted(self) -> Bool { @access is :restricted(_) }
@@ -109,4 +129,8 @@ fn joined(stretches: [Stretch]) -> List<Stretch> {
 
 fn ends(stretch: Stretch) -> List<F64> {
   if stretch.far - stretch.near > touching { [stretch.near, stretch.far] } else { [stretch.near] }
+}
+
+pub spec fn is_shoreline(points: [Point]) -> Bool {
+  points.size >= 2 and every point in points { point.x.abs() <= 1e8 and point.y.abs() <= 1e8 }
 }
