@@ -1,5 +1,7 @@
 // A transect, and the shoreline crossings that are measured along it.
 
+part proofs/measuring
+
 import time { Date }
 import ./geometry { Point, touching }
 import ./segment { Segment, is_drawable }
@@ -38,7 +40,8 @@ pub fn measure(number: Size, segment: Segment, surveys: [Survey]) -> Transect {
 pub fn Transect.farthest(self) -> F64? {
   claim (result is none) == @crossings.is_empty()
   claim if @is_well_formed() and result is some(farthest) {
-    every crossing in @crossings { crossing.distance <= farthest }
+    (every crossing in @crossings { crossing.distance <= farthest })
+      and any crossing in @crossings { crossing.distance == farthest }
   }
 
   @crossings.max_by(crossing => crossing.distance)?.distance
@@ -62,6 +65,7 @@ internal fn Transect.core_before(self, limit: F64) -> Transect? {
   }
 
   crossings = @crossings.filter(crossing => crossing.distance + touching < limit)
+  proof cut_at_farthest(self, Transect { ..self, crossings }, limit)
   Transect { ..self, crossings }.core()
 }
 
@@ -103,6 +107,7 @@ pub spec fn Transect.is_core_of(self, whole: Transect) -> Bool {
     and identical(@origin, whole.origin)
     and identical(@direction, whole.direction)
     and @length <= whole.length
+    and identical(@crossings, whole.crossings.filter(crossing => crossing.distance <= @length))
 }
 
 // Whether this transect, anywhere along it, crosses the other before the other's farthest

@@ -7,7 +7,7 @@ part proofs/untangling
 
 import ./bounds { BoundsTree }
 import ./geometry { Point, touching }
-import ./measuring { Transect }
+import ./measuring { Crossing, Transect }
 import ./segment { start_is_covered, start_stops_short }
 
 // A trimmed transect ends at the last shoreline before the conflict, and this holds its new length.
@@ -46,14 +46,21 @@ pub fn untangle(transects: [Transect]) -> (List<Transect>, List<Adjustment>) {
 
   claim every transect in result.0 { transect.is_well_formed() }
   claim are_untangled(result.0)
-  claim every transect in transects { is_accounted_for(transect, result.0, result.1) }
+  claim is_true_report(transects, result.0, result.1)
 
   tree = BoundsTree.new(transects.map(transect => transect.segment().bounds()))
   cores = settle_cores(transects, tree)
   var kept = List<Transect>(), adjustments = List<Adjustment>()
   for number, transect in transects {
     invariant every done in kept { done.number < number and is_clear(done, cores) }
+    invariant every done in adjustments {
+      done.transect < number and done.counts_its_loss(transects[done.transect])
+    }
+
+    invariant are_in_order(kept, adjustments)
     invariant every done in transects[..number] { is_accounted_for(done, kept, adjustments) }
+    invariant every done in kept { is_cast_or_reported(done, transects, adjustments) }
+    invariant every done in adjustments { done.was_carried_out(kept) }
 
     if first_conflict(transect, cores, tree) is some(reason) {
       if cores[number] is some(core) { kept.push(core) }
@@ -135,6 +142,11 @@ fn first_conflict(transect: Transect, cores: [Transect?], tree: BoundsTree) -> C
 }
 
 fn describe(transect: Transect, remainder: Transect?, reason: Conflict) -> Adjustment {
+  proved require transect.is_well_formed()
+  proved require if remainder is some(core) { core.is_core_of(transect) }
+
+  claim result.counts_its_loss(transect)
+
   Adjustment {
     transect: transect.number,
     origin: transect.origin,
@@ -155,8 +167,65 @@ pub spec fn are_untangled(transects: [Transect]) -> Bool {
   }
 }
 
+// Together, what's kept and the adjustments say exactly what became of each transect.
+pub spec fn is_true_report(cast: [Transect], kept: [Transect], adjustments: [Adjustment]) -> Bool {
+  are_in_order(kept, adjustments)
+    and (every whole in cast { is_accounted_for(whole, kept, adjustments) })
+    and (every transect in kept { is_cast_or_reported(transect, cast, adjustments) })
+    and every adjustment in adjustments {
+      adjustment.transect < cast.size
+        and adjustment.was_carried_out(kept)
+        and adjustment.counts_its_loss(cast[adjustment.transect])
+    }
+}
+
+// So neither list has a transect twice.
+pub spec fn are_in_order(kept: [Transect], adjustments: [Adjustment]) -> Bool {
+  (every later in 0..kept.size {
+    every earlier in 0..later { kept[earlier].number < kept[later].number }
+  })
+    and every later in 0..adjustments.size {
+      every earlier in 0..later { adjustments[earlier].transect < adjustments[later].transect }
+    }
+}
+
 // It's returned just as it was cast, or else an adjustment names it.
 pub spec fn is_accounted_for(cast: Transect, kept: [Transect], adjustments: [Adjustment]) -> Bool {
   (any transect in kept { identical(transect, cast) })
     or any adjustment in adjustments { adjustment.transect == cast.number }
+}
+
+// A transect that's returned is either as it was cast, or cut back to one of its shorelines.
+pub spec fn is_cast_or_reported(
+  kept: Transect,
+  cast: [Transect],
+  adjustments: [Adjustment],
+) -> Bool {
+  kept.number < cast.size
+    and if adjustments.any(adjustment => adjustment.transect == kept.number) {
+      kept.is_core_of(cast[kept.number])
+    } else {
+      identical(kept, cast[kept.number])
+    }
+}
+
+pub spec fn Adjustment.was_carried_out(self, kept: [Transect]) -> Bool {
+  match @action {
+    :trimmed(length) => any transect in kept {
+      transect.number == @transect and transect.length == length
+    }
+    :dropped => every transect in kept { transect.number != @transect }
+  }
+}
+
+pub spec fn Adjustment.counts_its_loss(self, whole: Transect) -> Bool {
+  identical(@origin, whole.origin)
+    and @lost_crossings == whole.crossings.count(crossing => @removes(crossing))
+}
+
+pub spec fn Adjustment.removes(self, crossing: Crossing) -> Bool {
+  match @action {
+    :trimmed(length) => crossing.distance > length
+    :dropped => true
+  }
 }

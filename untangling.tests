@@ -58,6 +58,12 @@ test "one with no shoreline before the conflict is dropped" {
   expect untangle(pair([], [70.0])).0.map(transect => transect.number) == [1]
 }
 
+test "every crossing that's lost is counted" {
+  beyond = [51.0, 99.0, 60.0, 60.0, 75.0]
+  expect untangle(pair(beyond, [45.0])).1[0].lost_crossings == 5
+  expect untangle(pair([10.0] + beyond + [20.0], [45.0])).1[0].lost_crossings == 5
+}
+
 test "in a tie, the earlier one is kept" {
   expect untangle(pair([70.0], [70.0])).0.map(transect => transect.number) == [0]
 }

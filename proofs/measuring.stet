@@ -1,0 +1,31 @@
+// The crossings that are short of a limit are just those up to the farthest of them.
+
+part of measuring
+
+proof fn cut_at_farthest(whole: Transect, cut: Transect, limit: F64) {
+  require identical(
+    cut.crossings,
+    whole.crossings.filter(crossing => crossing.distance + touching < limit),
+  )
+
+  claim if whole.is_well_formed() and cut.is_well_formed() and cut.farthest() is some(farthest) {
+    farthest + touching < limit
+      and identical(
+        cut.crossings,
+        whole.crossings.filter(crossing => crossing.distance <= farthest),
+      )
+  }
+
+  if whole.is_well_formed() and cut.is_well_formed() and cut.farthest() is some(farthest) {
+    prove farthest + touching < limit
+    prove every crossing in whole.crossings {
+      (crossing.distance + touching < limit) == (crossing.distance <= farthest)
+    } by {
+      touching_keeps_order(crossing.distance, farthest)
+    }
+  }
+}
+
+proof fn touching_keeps_order(near: F64, far: F64) {
+  claim if near <= far { near + touching <= far + touching }
+}
