@@ -64,6 +64,8 @@ internal fn Transect.core_before(self, limit: F64) -> Transect? {
     core.is_core_of(self) and core.length + touching < limit
   }
 
+  claim if @is_well_formed() { @loses_nothing_before(limit, result) }
+
   crossings = @crossings.filter(crossing => crossing.distance + touching < limit)
   proof cut_at_farthest(self, Transect { ..self, crossings }, limit)
   Transect { ..self, crossings }.core()
@@ -108,6 +110,15 @@ pub spec fn Transect.is_core_of(self, whole: Transect) -> Bool {
     and identical(@direction, whole.direction)
     and @length <= whole.length
     and identical(@crossings, whole.crossings.filter(crossing => crossing.distance <= @length))
+}
+
+// What remains of it reaches every shoreline that's more than a micrometre short of the limit.
+pub spec fn Transect.loses_nothing_before(self, limit: F64, remainder: Transect?) -> Bool {
+  every crossing in @crossings {
+    if crossing.distance + 1e-6 < limit {
+      remainder is some(core) and crossing.distance <= core.length
+    }
+  }
 }
 
 // Whether this transect, anywhere along it, crosses the other before the other's farthest

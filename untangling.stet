@@ -47,6 +47,7 @@ pub fn untangle(transects: [Transect]) -> (List<Transect>, List<Adjustment>) {
   claim every transect in result.0 { transect.is_well_formed() }
   claim are_untangled(result.0)
   claim is_true_report(transects, result.0, result.1)
+  claim are_called_for(transects, result.0, result.1)
 
   tree = BoundsTree.new(transects.map(transect => transect.segment().bounds()))
   cores = settle_cores(transects, tree)
@@ -61,6 +62,16 @@ pub fn untangle(transects: [Transect]) -> (List<Transect>, List<Adjustment>) {
     invariant every done in transects[..number] { is_accounted_for(done, kept, adjustments) }
     invariant every done in kept { is_cast_or_reported(done, transects, adjustments) }
     invariant every done in adjustments { done.was_carried_out(kept) }
+    invariant every done in adjustments {
+      is_met_at(transects[done.transect], cores, done.reason)
+        and done.spares_the_rest(transects[done.transect])
+    }
+
+    invariant every done in 0..number {
+      if cores[done] is not none {
+        any transect in kept { transect.number == done }
+      }
+    }
 
     if first_conflict(transect, cores, tree) is some(reason) {
       if cores[number] is some(core) { kept.push(core) }
@@ -119,7 +130,7 @@ fn nearest_first(transects: [Transect]) -> List<Size> {
 fn first_conflict(transect: Transect, cores: [Transect?], tree: BoundsTree) -> Conflict? {
   proved require are_covered(cores, tree)
 
-  claim if result is some(conflict) { is_blocked_by(transect, cores, conflict.neighbour) }
+  claim if result is some(conflict) { is_met_at(transect, cores, conflict) }
   claim every neighbour in 0..cores.size {
     if neighbour != transect.number
         and cores[neighbour] is some(core)
@@ -227,5 +238,32 @@ pub spec fn Adjustment.removes(self, crossing: Crossing) -> Bool {
   match @action {
     :trimmed(length) => crossing.distance > length
     :dropped => true
+  }
+}
+
+// Each adjustment's neighbour really is in the way, and nothing short of there is lost.
+pub spec fn are_called_for(cast: [Transect], kept: [Transect], adjustments: [Adjustment]) -> Bool {
+  every adjustment in adjustments {
+    adjustment.transect < cast.size
+      and adjustment.spares_the_rest(cast[adjustment.transect])
+      and any neighbour in kept {
+        adjustment.reason.is_between(cast[adjustment.transect], neighbour)
+      }
+  }
+}
+
+// The transect as it was cast meets this neighbour there, before the neighbour's farthest
+// shoreline.
+pub spec fn Conflict.is_between(self, whole: Transect, neighbour: Transect) -> Bool {
+  neighbour.number == @neighbour
+    and neighbour.number != whole.number
+    and neighbour.core() is some(core)
+    and whole.segment().distance_to(core.segment()) == some(@distance)
+}
+
+// No crossing is removed that's more than a micrometre short of the conflict.
+pub spec fn Adjustment.spares_the_rest(self, whole: Transect) -> Bool {
+  every crossing in whole.crossings {
+    if crossing.distance + 1e-6 < @reason.distance { not @removes(crossing) }
   }
 }

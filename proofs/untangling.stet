@@ -8,11 +8,21 @@ spec fn are_covered(cores: [Transect?], tree: BoundsTree) -> Bool {
   }
 }
 
-spec fn is_blocked_by(transect: Transect, cores: [Transect?], neighbour: Int) -> Bool {
+spec fn is_met_at(transect: Transect, cores: [Transect?], conflict: Conflict) -> Bool {
+  conflict.neighbour < cores.size
+    and conflict.neighbour != transect.number
+    and cores[conflict.neighbour] is some(core)
+    and transect.segment().distance_to(core.segment()) == some(conflict.distance)
+}
+
+// It has lost only the shorelines from where it meets this neighbour.
+spec fn gave_way_to(transect: Transect, cores: [Transect?], neighbour: Int) -> Bool {
   0 <= neighbour < cores.size
+    and transect.number < cores.size
     and neighbour != transect.number
     and cores[neighbour] is some(core)
-    and transect.segment().distance_to(core.segment()) is not none
+    and transect.segment().distance_to(core.segment()) is some(distance)
+    and transect.loses_nothing_before(distance, cores[transect.number])
 }
 
 spec fn is_tree_of(tree: BoundsTree, transects: [Transect]) -> Bool {
@@ -45,7 +55,7 @@ spec fn crosses_no_other(transect: Transect, number: Int, cores: [Transect?]) ->
 spec fn is_settled(transect: Transect, cores: [Transect?]) -> Bool {
   transect.number < cores.size
     and (identical(cores[transect.number], transect.core())
-      or any neighbour in 0..cores.size { is_blocked_by(transect, cores, neighbour) })
+      or any neighbour in 0..cores.size { gave_way_to(transect, cores, neighbour) })
 }
 
 spec fn is_clear(transect: Transect, cores: [Transect?]) -> Bool {

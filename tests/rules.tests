@@ -106,6 +106,29 @@ fn expect_explained(casting: Casting, uncut: [Transect]) {
   }
 }
 
+// Whatever an adjusted transect would have crossed before its conflict, it still reaches.
+fn expect_nothing_wasted(casting: Casting, uncut: [Transect], shorelines: [List<Point>]) {
+  for adjustment in casting.adjustments {
+    original = uncut[adjustment.transect]
+    conflict = place_on(original, adjustment.reason.distance)
+    for shoreline in shorelines {
+      for i in 1..shoreline.size {
+        found =
+          intersection(original.origin, conflict, shoreline[i - 1], shoreline[i]) else continue
+
+        // A shoreline that runs along the transect is only listed at the ends of that stretch.
+        is_along = [-0.01, 0.01].all(step => {
+          distance_to_line(found + original.direction * step, shoreline) < 1e-5
+        })
+
+        if is_along or (found - conflict).length() < 1e-5 { continue }
+        expect adjustment.action is :trimmed(length)
+          and (found - original.origin).length() < length + 1e-5
+      }
+    }
+  }
+}
+
 fn checked_cast(baseline: [Point], shorelines: [List<Point>], settings: Settings) -> Casting {
   var surveys = List<Survey>(), open_surveys = List<Survey>()
   for index, shoreline in shorelines {
@@ -121,7 +144,9 @@ fn checked_cast(baseline: [Point], shorelines: [List<Point>], settings: Settings
     expect_true_crossings(transect, transect.length < settings.length, shorelines, surveys)
   }
 
-  expect_explained(casting, cast(baseline, [], settings).transects)
+  uncut = cast(baseline, [], settings).transects
+  expect_explained(casting, uncut)
+  expect_nothing_wasted(casting, uncut, shorelines)
   casting
 }
 
