@@ -48,6 +48,7 @@ pub fn untangle(transects: [Transect]) -> (List<Transect>, List<Adjustment>) {
   claim are_untangled(result.0)
   claim is_true_report(transects, result.0, result.1)
   claim are_called_for(transects, result.0, result.1)
+  claim respect_priority(transects, result.0, result.1)
 
   tree = BoundsTree.new(transects.map(transect => transect.segment().bounds()))
   cores = settle_cores(transects, tree)
@@ -65,6 +66,12 @@ pub fn untangle(transects: [Transect]) -> (List<Transect>, List<Adjustment>) {
     invariant every done in adjustments {
       is_met_at(transects[done.transect], cores, done.reason)
         and done.spares_the_rest(transects[done.transect])
+    }
+
+    invariant every done in adjustments {
+      done.lost_crossings == 0 or any neighbour in 0..cores.size {
+        gave_way_to(transects[done.transect], neighbour, transects, cores)
+      }
     }
 
     invariant every done in 0..number {
@@ -93,16 +100,20 @@ fn settle_cores(transects: [Transect], tree: BoundsTree) -> List<Transect?> {
   proved require are_as_cast(transects), is_tree_of(tree, transects)
 
   claim are_cores_of(result, transects) and are_covered(result, tree) and are_apart(result)
-  claim every transect in transects { is_settled(transect, result) }
+  claim every transect in transects { is_settled(transect, transects, result) }
 
   var cores = List<Transect?>.filled(transects.size, none)
   order = nearest_first(transects)
   for done, number in order {
     invariant are_cores_of(cores, transects) and are_covered(cores, tree) and are_apart(cores)
-    invariant every turn in 0..done { is_settled(transects[order[turn]], cores) }
+    invariant every turn in 0..done { is_settled(transects[order[turn]], transects, cores) }
     invariant every turn in done..order.size { cores[order[turn]] is none }
 
     transect = transects[number]
+    prove every other in 0..cores.size {
+      if cores[other] is not none { has_priority(transects[other], transect) }
+    }
+
     core = match first_conflict(transect, cores, tree) {
       some(conflict) => transect.core_before(conflict.distance)
       none => transect.core()
@@ -110,16 +121,25 @@ fn settle_cores(transects: [Transect], tree: BoundsTree) -> List<Transect?> {
 
     proof fits_among(core, transect, cores)
     cores[number] = core
+    prove is_settled(transect, transects, cores)
   }
 
   cores
 }
 
 fn nearest_first(transects: [Transect]) -> List<Size> {
+  proved require are_as_cast(transects)
+
   claim every number in 0..transects.size { result.has(number) }
   claim every later in 0..result.size {
     result[later] < transects.size
       and every earlier in 0..later { result[earlier] != result[later] }
+  }
+
+  claim every later in 0..result.size {
+    every earlier in 0..later {
+      has_priority(transects[result[earlier]], transects[result[later]])
+    }
   }
 
   numbers = List<Size>.filled_by(transects.size, number => number)
@@ -266,4 +286,29 @@ pub spec fn Adjustment.spares_the_rest(self, whole: Transect) -> Bool {
   every crossing in whole.crossings {
     if crossing.distance + 1e-6 < @reason.distance { not @removes(crossing) }
   }
+}
+
+// A transect only loses a crossing if one with priority over it is in its way.
+pub spec fn respect_priority(
+  cast: [Transect],
+  kept: [Transect],
+  adjustments: [Adjustment],
+) -> Bool {
+  every adjustment in adjustments {
+    adjustment.lost_crossings == 0 or any neighbour in kept {
+      adjustment.transect < cast.size
+        and neighbour.number < cast.size
+        and has_priority(cast[neighbour.number], cast[adjustment.transect])
+        and neighbour.core() is some(core)
+        and cast[adjustment.transect].segment().distance_to(core.segment()) is not none
+    }
+  }
+}
+
+// Its farthest shoreline is nearer, or else it's just as far and this one is earlier on the
+// baseline.
+pub spec fn has_priority(one: Transect, other: Transect) -> Bool {
+  reach = one.farthest() else 0.0
+  other_reach = other.farthest() else 0.0
+  reach < other_reach or (reach == other_reach and one.number < other.number)
 }

@@ -1,4 +1,4 @@
-import ./helpers { new_year, point }
+import ./helpers { Cell, new_year, point }
 import ./measuring { Crossing }
 
 const north = point(0.0, 1.0)
@@ -101,4 +101,71 @@ test "nothing gives way to a transect that was dropped" {
   ])
 
   expect untangle(transects).0 == [transects[0], transects[2]]
+}
+
+// Transects along the lines of a grid, which can only meet at its points. So the model below needs
+// no geometry, and ties and overlaps are common.
+type Steps = Int where 0 <= it <= 10
+type Shores = List<Steps> where it.size <= 5
+
+table Heading | x: Int | y: Int {
+  up          | 0      | 1
+  down        | 0      | -1
+  left        | -1     | 0
+  right       | 1      | 0
+}
+
+data GridTransect { x: Cell, y: Cell, heading: Heading, shores: Shores }
+type Grid = List<GridTransect> where it.size <= 12
+
+fn GridTransect.places(self, steps: Int) -> List<(Int, Int)> {
+  List.filled_by(steps + 1, step => (@x + @heading.x * step, @y + @heading.y * step))
+}
+
+// How many steps along a transect is the first place where another measures anything.
+fn first_meeting(grid: Grid, number: Int, kept_shores: [List<Steps>]) -> Int? {
+  var taken = Set<(Int, Int)>()
+  for other, shores in kept_shores {
+    if other != number and shores.max() is some(farthest) {
+      taken.extend(grid[other].places(farthest))
+    }
+  }
+
+  grid[number].places(10).find_where(place => taken.has(place))
+}
+
+test "untangling agrees with a plain model on a grid" (grid: Grid) {
+  var kept_shores = List<List<Steps>>.filled(grid.size, [])
+  for reach in 0..=10 {
+    for number, row in grid {
+      if row.shores.max() != some(reach) { continue }
+      limit = first_meeting(grid, number, kept_shores) else 11
+      kept_shores[number] = row.shores.filter(shore => shore < limit)
+    }
+  }
+
+  (kept, adjustments) = untangle(
+    numbered(
+      grid.map(
+        row => (
+          point(F64(row.x), F64(row.y)) * 10,
+          point(F64(row.heading.x), F64(row.heading.y)),
+          row.shores.map(shore => F64(shore) * 10.0),
+        )
+      )
+    )
+  )
+
+  for number, shores in kept_shores {
+    meeting = first_meeting(grid, number, kept_shores)
+    distances = shores.map(shore => F64(shore) * 10.0)
+    length = if meeting is none { some(100.0) } else { distances.max_by(distance => distance) }
+    returned = kept.first_where(transect => transect.number == number)
+    expect returned?.length == length
+    expect (returned?.crossings else []).map(crossing => crossing.distance) == distances
+
+    adjustment = adjustments.first_where(each_one => each_one.transect == number)
+    expect adjustment?.reason.distance == meeting.map(steps => F64(steps) * 10.0)
+    expect (adjustment?.lost_crossings else 0) == grid[number].shores.size - shores.size
+  }
 }

@@ -15,10 +15,17 @@ spec fn is_met_at(transect: Transect, cores: [Transect?], conflict: Conflict) ->
     and transect.segment().distance_to(core.segment()) == some(conflict.distance)
 }
 
-// It has lost only the shorelines from where it meets this neighbour.
-spec fn gave_way_to(transect: Transect, cores: [Transect?], neighbour: Int) -> Bool {
+// It has lost only the shorelines from where it meets this neighbour, which has priority.
+spec fn gave_way_to(
+  transect: Transect,
+  neighbour: Int,
+  cast: [Transect],
+  cores: [Transect?],
+) -> Bool {
   0 <= neighbour < cores.size
     and transect.number < cores.size
+    and cast.size == cores.size
+    and has_priority(cast[neighbour], transect)
     and neighbour != transect.number
     and cores[neighbour] is some(core)
     and transect.segment().distance_to(core.segment()) is some(distance)
@@ -52,10 +59,10 @@ spec fn crosses_no_other(transect: Transect, number: Int, cores: [Transect?]) ->
 }
 
 // It has kept all of its shorelines, unless a neighbour is in its way.
-spec fn is_settled(transect: Transect, cores: [Transect?]) -> Bool {
+spec fn is_settled(transect: Transect, cast: [Transect], cores: [Transect?]) -> Bool {
   transect.number < cores.size
     and (identical(cores[transect.number], transect.core())
-      or any neighbour in 0..cores.size { gave_way_to(transect, cores, neighbour) })
+      or any neighbour in 0..cores.size { gave_way_to(transect, neighbour, cast, cores) })
 }
 
 spec fn is_clear(transect: Transect, cores: [Transect?]) -> Bool {
