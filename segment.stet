@@ -67,6 +67,11 @@ pub spec fn Segment.holds(self, stretch: Stretch) -> Bool {
   0.0 <= stretch.near <= @length and 0.0 <= stretch.far <= @length
 }
 
+// It starts within the nearer stretch, or no more than a micrometre after it.
+pub spec fn Stretch.continues(self, nearer: Stretch) -> Bool {
+  nearer.near < @near <= nearer.far + 1e-6
+}
+
 // Each is found to touch the other, as they are whenever they share a point.
 pub spec fn Segment.crosses(self, other: Segment) -> Bool {
   @distance_to(other) is not none and other.distance_to(self) is not none

@@ -1,5 +1,7 @@
 // Surveyed shorelines. All that a restricted one lets out is distances along a segment.
 
+part proofs/survey
+
 import time { Date }
 import ./bounds { Bounds, BoundsTree }
 import ./geometry { Point, largest_distance, touching }
@@ -10,6 +12,10 @@ sealed Restricted
 
 // The boxes are made from the points, so they're hidden along with them.
 type Shoreline { points: List<Point>, edges: BoundsTree } where points.size >= 2
+  claim is_shoreline(@points) and @edges.boxes.size == @points.size - 1
+  claim every edge, box in @edges.boxes {
+    identical(box, Bounds.around(@points[edge], @points[edge + 1]))
+  }
 
 // A shoreline that can only be measured. No code can read a stored function's arguments, so even
 // revealing the seal doesn't reach the points.
@@ -79,6 +85,7 @@ pub fn Survey.points(self) -> List<Point>? {
 // The distances at which the shoreline meets the segment, nearest first.
 internal fn Survey.distances_along(self, segment: Segment) -> List<F64> {
   claim every distance in result { 0.0 <= distance <= segment.length }
+  claim if @points() is some(points) { are_meetings(result, segment, points) }
 
   match @access {
     :open(shoreline) => shoreline.distances_along(segment)
@@ -96,27 +103,53 @@ fn Shoreline.through(points: [Point]) -> Shoreline {
 
 fn Shoreline.distances_along(self, segment: Segment) -> List<F64> {
   claim every distance in result { 0.0 <= distance <= segment.length }
+  claim are_meetings(result, segment, @points)
+
+  contacts = @contacts(segment)
+  wholes = joined(contacts)
+  distances = wholes.flat_map(ends)
+  prove every whole in wholes {
+    any distance in distances { distance == whole.near }
+  }
+
+  prove every distance in distances {
+    any whole in wholes { distance == whole.near or distance == whole.far }
+  }
+
+  proof meets_at_ends(distances, wholes, contacts, segment, @points)
+  distances
+}
+
+fn Shoreline.contacts(self, segment: Segment) -> List<Stretch> {
+  claim are_contacts(result, segment, @points)
 
   var contacts = List<Stretch>()
-  for edge in @edges.overlapping(segment.bounds()) {
-    invariant every contact in contacts { segment.holds(contact) }
+  nearby = @edges.overlapping(segment.bounds())
+  for done, edge in nearby {
+    invariant every contact in contacts { is_contact(contact, segment, @points) }
+    invariant every other in nearby[..done] { is_found(other, contacts, segment, @points) }
 
     if segment.contact(@points[edge], @points[edge + 1]) is some(contact) { contacts.push(contact) }
   }
 
-  joined(contacts).flat_map(ends)
+  contacts
 }
 
 // Joins the stretches that touch, so that a point that two edges share is counted once.
 fn joined(stretches: [Stretch]) -> List<Stretch> {
-  claim every segment: Segment {
-    if (every stretch in stretches { segment.holds(stretch) }) {
-      every stretch in result { segment.holds(stretch) }
-    }
-  }
+  proved require every stretch in stretches { stretch.near >= 0.0 and stretch.far >= 0.0 }
+
+  claim every whole in result { is_made_from(whole, stretches) }
+  claim every stretch in stretches { starts_or_continues(stretch, result, stretches) }
 
   var separate = List<Stretch>()
-  for stretch in stretches.sorted_by(stretch => stretch.near) {
+  in_order = stretches.sorted_by(stretch => stretch.near)
+  for done, stretch in in_order {
+    invariant every whole in separate { is_made_from(whole, in_order[..done]) }
+    invariant every earlier in in_order[..done] {
+      starts_or_continues(earlier, separate, stretches)
+    }
+
     if edit separate.last() is some(last) and stretch.near <= last.far + touching {
       last.far = max(last.far, stretch.far)
     } else {
@@ -133,4 +166,33 @@ fn ends(stretch: Stretch) -> List<F64> {
 
 pub spec fn is_shoreline(points: [Point]) -> Bool {
   points.size >= 2 and every point in points { point.x.abs() <= 1e8 and point.y.abs() <= 1e8 }
+}
+
+// Each distance is where the segment meets an edge of the line, and each edge that it meets is
+// listed, unless that carries on from a nearer meeting.
+pub spec fn are_meetings(distances: [F64], segment: Segment, points: [Point]) -> Bool {
+  (every distance in distances {
+    any edge in 0..points.size - 1 {
+      contact_with(segment, points, edge) is some(contact)
+        and (distance == contact.near or distance == contact.far)
+    }
+  })
+    and every edge in 0..points.size - 1 {
+      if is_nearby(segment, points, edge) and contact_with(segment, points, edge) is some(contact) {
+        (any distance in distances { distance == contact.near })
+          or any other in 0..points.size - 1 {
+            contact_with(segment, points, other) is some(nearer) and contact.continues(nearer)
+          }
+      }
+    }
+}
+
+pub spec fn contact_with(segment: Segment, points: [Point], edge: Int) -> Stretch? {
+  if 0 <= edge < points.size - 1 { segment.contact(points[edge], points[edge + 1]) } else { none }
+}
+
+pub spec fn is_nearby(segment: Segment, points: [Point], edge: Int) -> Bool {
+  is_shoreline(points)
+    and 0 <= edge < points.size - 1
+    and Bounds.around(points[edge], points[edge + 1]).overlaps(segment.bounds())
 }

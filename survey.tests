@@ -41,6 +41,19 @@ test "a shoreline that runs along the segment gives only where it joins and leav
   expect distances(line([(0.0, 80.0), (0.0, 150.0)])) == [80.0, 100.0]
 }
 
+test "places that are only a few micrometres apart are both listed" {
+  sliver = line([(-9.0, 20.0), (9.0, 20.0), (9.0, 20.000003), (-9.0, 20.000003)])
+  expect distances(sliver) == [20.0, 20.000003]
+
+  step = line([(-9.0, 20.0), (0.0, 20.0), (0.0, 20.000003), (9.0, 20.000003)])
+  expect distances(step) == [20.0, 20.000003]
+}
+
+test "a shoreline that misses by over a micrometre doesn't touch" {
+  expect distances(line([(0.9e-6, 20.0), (9.0, 20.0)])) == [20.0]
+  expect distances(line([(1.1e-6, 20.0), (9.0, 20.0)])) == []
+}
+
 // The origin is off the grid, so no point is on the segment, and Cramer's rule is enough.
 test "the distances agree with solving for each edge" (sketch: Sketch, turn: Cell) {
   points = sketched(sketch)
