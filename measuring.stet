@@ -31,6 +31,7 @@ pub data Transect {
 
 pub fn measure(number: Size, segment: Segment, surveys: [Survey]) -> Transect {
   claim result.number == number and result.is_well_formed()
+  claim identical(result.segment(), segment) and lists_distances(result.crossings, segment, surveys)
 
   Segment { origin, direction, length } = segment
   Transect { number, origin, direction, length, crossings: crossings_along(segment, surveys) }
@@ -76,12 +77,12 @@ internal fn Transect.core_before(self, limit: F64) -> Transect? {
 fn crossings_along(segment: Segment, surveys: [Survey]) -> List<Crossing> {
   claim is_in_date_order(result)
   claim every crossing in result { 0.0 <= crossing.distance <= segment.length }
-  claim every crossing in result {
-    crossing.survey < surveys.size and crossing.date == surveys[crossing.survey].date
-  }
+  claim lists_distances(result, segment, surveys)
 
   var crossings = List<Crossing>()
   for index, surveyed in surveys {
+    invariant lists_distances(crossings, segment, surveys[..index])
+
     for distance in surveyed.distances_along(segment) {
       crossings.push(Crossing { survey: index, date: surveyed.date, distance })
     }
@@ -89,6 +90,22 @@ fn crossings_along(segment: Segment, surveys: [Survey]) -> List<Crossing> {
 
   crossings.sort_by(crossing => crossing.date)
   crossings
+}
+
+// There's a crossing for each of every survey's distances, with that survey's date, and no other.
+pub spec fn lists_distances(crossings: [Crossing], segment: Segment, surveys: [Survey]) -> Bool {
+  (every crossing in crossings {
+    crossing.survey < surveys.size
+      and crossing.date == surveys[crossing.survey].date
+      and any distance in surveys[crossing.survey].distances_along(segment) {
+        distance == crossing.distance
+      }
+  })
+    and every index, surveyed in surveys {
+      every distance in surveyed.distances_along(segment) {
+        any crossing in crossings { crossing.survey == index and crossing.distance == distance }
+      }
+    }
 }
 
 pub spec fn is_in_date_order(crossings: [Crossing]) -> Bool {
