@@ -6,12 +6,14 @@
 pub module
 
 import ./geometry { largest_distance, touching }
-import ./measuring { is_in_date_order, measure }
+import ./measuring { is_in_date_order, lists_distances, measure }
 import ./polyline { Polyline }
 import ./segment { Segment }
 import ./smoothing { smooth }
 import ./survey
-import ./untangling { are_as_cast, are_untangled, untangle }
+import ./untangling {
+  are_as_cast, are_called_for, are_untangled, is_true_report, respect_priority, untangle,
+}
 
 pub type Point = geometry.Point
 pub type Survey = survey.Survey
@@ -79,22 +81,47 @@ pub fn cast(baseline: [Point], surveys: [Survey], settings: Settings) -> Casting
 
   claim if succeeds { are_untangled(result.transects) }
 
+  // It differs from what was first cast just as its adjustments say, and only where it has to.
+  claim if succeeds {
+    smoothed = smoothed_baseline(baseline, settings)
+    whole = cast_in_full(smoothed, surveys, settings)
+    identical(result.smoothed_baseline, smoothed.points)
+      and is_true_report(whole, result.transects, result.adjustments)
+      and are_called_for(whole, result.transects, result.adjustments)
+      and respect_priority(whole, result.transects, result.adjustments)
+  }
+
+  // A refusal doesn't depend on the surveys, so it can't give one away.
+  claim if fails problem { smoothed_baseline(baseline, settings) fails problem }
+
+  smoothed = smoothed_baseline(baseline, settings)
+  (transects, adjustments) = untangle(cast_in_full(smoothed, surveys, settings))
+  Casting { smoothed_baseline: smoothed.points, transects, adjustments }
+}
+
+fn smoothed_baseline(baseline: [Point], settings: Settings) -> Polyline {
   check_range(:spacing, settings.spacing)
   check_range(:length, settings.length)
   if settings.smoothing is some(smoothing) { check_range(:smoothing, smoothing) }
 
-  smoothed = smooth(checked_baseline(baseline), settings.smoothing else (4.0 * settings.spacing))
+  smooth(checked_baseline(baseline), settings.smoothing else (4.0 * settings.spacing))
     else fail CastError.baseline_smoothed_away
+}
+
+// Every transect, before any is trimmed or dropped.
+fn cast_in_full(baseline: Polyline, surveys: [Survey], settings: Settings) -> List<Transect> {
+  claim are_as_cast(result)
+  claim every transect in result { is_measured(transect, surveys, settings) }
 
   var measured = List<Transect>()
-  for number, segment in lay_out(smoothed, settings) {
+  for number, segment in lay_out(baseline, settings) {
     invariant measured.size == number and are_as_cast(measured)
+    invariant every transect in measured { is_measured(transect, surveys, settings) }
 
     measured.push(measure(number, segment, surveys))
   }
 
-  (transects, adjustments) = untangle(measured)
-  Casting { smoothed_baseline: smoothed.points, transects, adjustments }
+  measured
 }
 
 fn check_range(name: Distance, metres: F64) {
@@ -125,4 +152,9 @@ fn lay_out(baseline: Polyline, settings: Settings) -> List<Segment> {
 
     Segment { origin: position.point, direction, length: settings.length }
   })
+}
+
+spec fn is_measured(transect: Transect, surveys: [Survey], settings: Settings) -> Bool {
+  transect.length == settings.length
+    and lists_distances(transect.crossings, transect.segment(), surveys)
 }
