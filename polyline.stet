@@ -12,12 +12,18 @@ pub data Position { point: Point, heading: Point }
 // Leaves out each point that touches the one before, since a segment between them would have no
 // direction. Returns none if that leaves fewer than two.
 pub fn Polyline.through(points: [Point]) -> Polyline? {
-  var previous = try points.first(), station = 0.0
+  var previous = try points.first(), station = 0.0, excess = 0.0
   var kept: List<Point> = [previous], stations: List<F64> = [station]
   for point in points[1..] {
     step = (point - previous).length()
     if step <= touching { continue }
-    station += step
+
+    // What rounding adds to one station is taken off the next. Even steps all round the same way,
+    // so a plain sum would drift by millimetres over a million of them.
+    corrected = step - excess
+    next = station + corrected
+    excess = (next - station) - corrected
+    station = next
     previous = point
     kept.push(point)
     stations.push(station)

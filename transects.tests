@@ -67,6 +67,25 @@ test "each origin is on the smoothed baseline, a spacing on, and at a right angl
   }
 }
 
+test "rounding doesn't build up over a million points, far along a baseline" {
+  bend = List.filled_by(20_000, i => {
+    angle = F64(i) / 500.0
+    point(angle.sin(), 1.0 - angle.cos()) * 250
+  })
+
+  drawn = [point(-7e7, 0.0)] + bend + [point(1e6, 0.0)]
+  casting = cast(drawn, [], Settings { ..usual, spacing: 7.05e7, smoothing: 1.0 })
+  baseline = casting.smoothed_baseline
+  last_corner = baseline.size - 2
+
+  // The short steps are added up by themselves, so that they keep their digits.
+  var along = 0.0
+  for i in 1..last_corner { along += (baseline[i + 1] - baseline[i]).length() }
+  along += (baseline[1] - casting.transects[0].origin).length()
+  along += (casting.transects[1].origin - baseline[last_corner]).length()
+  expect along.is_near(7.05e7, spacing_tolerance)
+}
+
 fn level_shore(y: F64) -> List<Point> { line([(0.0, y), (100.0, y)]) }
 
 test "crossings are listed by date, whatever the order of the surveys and of their distances" {
