@@ -7,7 +7,7 @@ pub module
 
 import ./geometry { largest_distance, touching }
 import ./measuring { is_in_date_order, lists_distances, measure }
-import ./polyline { Polyline }
+import ./polyline { Polyline, Position }
 import ./segment { Segment }
 import ./smoothing { smooth }
 import ./survey
@@ -110,13 +110,21 @@ fn smoothed_baseline(baseline: [Point], settings: Settings) -> Polyline {
 
 // Every transect, before any is trimmed or dropped.
 fn cast_in_full(baseline: Polyline, surveys: [Survey], settings: Settings) -> List<Transect> {
-  claim are_as_cast(result)
-  claim every transect in result { is_measured(transect, surveys, settings) }
+  proved require smallest_distance <= settings.spacing <= largest_distance
+
+  claim are_as_cast(result) and are_spaced(result.size, baseline, settings.spacing)
+  claim every transect in result {
+    is_placed(transect.number, transect.segment(), baseline, settings)
+      and lists_distances(transect.crossings, transect.segment(), surveys)
+  }
 
   var measured = List<Transect>()
   for number, segment in lay_out(baseline, settings) {
     invariant measured.size == number and are_as_cast(measured)
-    invariant every transect in measured { is_measured(transect, surveys, settings) }
+    invariant every transect in measured {
+      is_placed(transect.number, transect.segment(), baseline, settings)
+        and lists_distances(transect.crossings, transect.segment(), surveys)
+    }
 
     measured.push(measure(number, segment, surveys))
   }
@@ -139,6 +147,11 @@ fn checked_baseline(points: [Point]) -> Polyline {
 }
 
 fn lay_out(baseline: Polyline, settings: Settings) -> List<Segment> {
+  proved require smallest_distance <= settings.spacing <= largest_distance
+
+  claim are_spaced(result.size, baseline, settings.spacing)
+  claim every number, segment in result { is_placed(number, segment, baseline, settings) }
+
   // A baseline that's a whole number of spacings long gets its last transect, however it rounds.
   last = ((baseline.length() + touching) / settings.spacing).floor().to_int()
     else panic("the length and the spacing are in range")
@@ -154,7 +167,27 @@ fn lay_out(baseline: Polyline, settings: Settings) -> List<Segment> {
   })
 }
 
-spec fn is_measured(transect: Transect, surveys: [Survey], settings: Settings) -> Bool {
-  transect.length == settings.length
-    and lists_distances(transect.crossings, transect.segment(), surveys)
+// It starts its number of spacings along the baseline, and points a quarter turn toward the shore.
+spec fn is_placed(number: Size, segment: Segment, baseline: Polyline, settings: Settings) -> Bool {
+  Position { point, heading } = baseline.at(F64(number) * settings.spacing)
+  shoreward = match settings.shore {
+    :left => Point { x: 0.0 - heading.y, y: heading.x }
+    :right => Point { x: heading.y, y: 0.0 - heading.x }
+  }
+
+  segment.origin == point and segment.direction == shoreward and segment.length == settings.length
+}
+
+// Rounding leaves each of this many stations within the tolerance of a spacing from the one before,
+// and they stop where the baseline has no room for another. No drawn baseline is longer than the
+// limit here, but that smoothing doesn't lengthen one is only tested.
+spec fn are_spaced(count: Size, baseline: Polyline, spacing: F64) -> Bool {
+  if 0.0 <= baseline.length() <= 2e8 {
+    count >= 1
+      and F64(count - 1) * spacing <= baseline.length() + spacing_tolerance
+      and F64(count) * spacing > baseline.length()
+      and every number in 1..count {
+        (F64(number) * spacing - F64(number - 1) * spacing - spacing).abs() <= spacing_tolerance
+      }
+  }
 }

@@ -1,4 +1,4 @@
-import ./helpers { Sketch, is_near, line, new_year, point, sketched, walk }
+import ./helpers { Sketch, distance_to_line, is_near, line, new_year, point, sketched, walk }
 
 const usual = Settings { spacing: 25.0, length: 100.0, shore: :left }
 const eastward = line([(0.0, 0.0), (100.0, 0.0)])
@@ -65,6 +65,34 @@ test "each origin is on the smoothed baseline, a spacing on, and at a right angl
       detour - span.length() < 1e-5 and is_near(span / span.length(), ahead)
     }
   }
+}
+
+test "the tolerance is the millimetre that the README states" { expect spacing_tolerance == 0.001 }
+
+// How far along a line a place is, if the line never comes near itself.
+fn station_of(place: Point, points: [Point]) -> F64 {
+  edges = List.filled_by(points.size - 1, i => distance_to_line(place, points[i..i + 2]))
+  nearest = edges.find_min_by(distance => distance) else panic("a line has an edge")
+  expect edges[nearest] < 1e-6
+
+  var station = (place - points[nearest]).length()
+  for i in 0..nearest { station += (points[i + 1] - points[i]).length() }
+  station
+}
+
+test "neighbouring origins are a spacing apart along the baseline, to within the tolerance" {
+  spacing = each(0.01, 7.3, 3e6)
+  corner = each(point(0.0, 0.0), point(-1e8, -1e8))
+  zigzag = line([(0.0, 0.0), (3.1, 4.0), (5.0, 0.7), (11.0, 2.0)])
+  casting = cast(zigzag.map(place => corner + place * spacing), [], Settings { ..usual, spacing })
+  baseline = casting.smoothed_baseline
+  stations = casting.transects.map(transect => station_of(transect.origin, baseline))
+  expect stations[0] == 0.0
+  for i in 1..stations.size {
+    expect (stations[i] - stations[i - 1]).is_near(spacing, spacing_tolerance)
+  }
+
+  expect station_of(baseline[baseline.size - 1], baseline) < stations[stations.size - 1] + spacing
 }
 
 test "rounding doesn't build up over a million points, far along a baseline" {
