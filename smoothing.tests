@@ -51,6 +51,14 @@ test "a ring inside its window shrinks to nothing" {
   expect smooth(ring, 1000.0) is none
 }
 
+test "a ring that's only just longer than its window is kept" {
+  square = line([(0.0, 0.0), (100.0, 0.0), (100.0, 100.0), (0.0, 100.0), (0.0, 0.0)])
+
+  // The window leaves out a metre on each side of the far corner, whose mean is (99.75, 99.75).
+  expected = (50.0 * 400.0 - 99.75 * 2.0) / 398.0
+  expect is_near(smoothed(square, 398.0).at(0.0).point, point(expected, expected))
+}
+
 // The mean of 200 places in the window, each found by walking the drawn line.
 fn plain_mean(points: [Point], length: F64, station: F64, window: F64) -> Point {
   var sum = point(0.0, 0.0)
@@ -77,5 +85,22 @@ test "the result follows a plain moving average" (sketch: Sketch) {
   for i in 0..=40 {
     expected = plain_mean(points, drawn.length(), drawn.length() * F64(i) / 40.0, 15.0)
     expect distance_to_line(expected, result.points) < 0.001
+  }
+}
+
+test "smoothing never lengthens a line, or takes it outside what was drawn" (sketch: Sketch) {
+  points = sketched(sketch)
+  drawn = Polyline.through(points) else return
+  window = each(0.01, 15.0, 300.0, 1e8)
+  if drawn.is_ring() and window >= drawn.length() { return }
+
+  result = smoothed(points, window)
+  expect result.length() <= drawn.length() + 1e-6
+  for toward in line([(1.0, 0.0), (1.0, 1.0), (0.0, 1.0), (-1.0, 1.0)]) {
+    reaches = points.map(place => place.dot(toward))
+    expect result.points.all(place => {
+      reach = place.dot(toward)
+      reaches.any(low => low <= reach + 1e-6) and reaches.any(high => high >= reach - 1e-6)
+    })
   }
 }
