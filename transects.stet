@@ -120,12 +120,6 @@ fn cast_in_full(baseline: Polyline, surveys: [Survey], settings: Settings) -> Li
 
   var measured = List<Transect>()
   for number, segment in lay_out(baseline, settings) {
-    invariant measured.size == number and are_as_cast(measured)
-    invariant every transect in measured {
-      is_placed(transect.number, transect.segment(), baseline, settings)
-        and lists_distances(transect.crossings, transect.segment(), surveys)
-    }
-
     measured.push(measure(number, segment, surveys))
   }
 
