@@ -1,7 +1,7 @@
 # Notes
 
 ## Open questions
-- **Are distances alone private enough?** An origin, a direction and a distance give a point on the shoreline, which is a surveyed point if the transect happens to pass through one. So results at a fine spacing trace a restricted shoreline closely. The spec allows distances, so they aren't blurred. Check that the landowners' agreements allow them too.
+- **Are distances alone private enough?** An origin, a direction and a distance give a point on the shoreline, which is a surveyed point if the transect happens to pass through one. So results at a fine spacing trace a restricted shoreline closely, and a program that holds the `Survey` can choose baselines that find its points. The spec allows distances, so they aren't blurred. Check that the landowners' agreements allow them too.
 - **When two transects would cross, do both have to give way?** Here only one does, since that's enough to keep them apart and loses fewer measurements.
 - **Is a crossing beyond both transects' farthest shorelines allowed?** Here it is, and both keep their full length. Each transect is judged by its own farthest shoreline, as returned.
 - **Which side is the shore on, and how much smoothing is wanted?** The spec gives neither. The caller has to name the side, since a wrong guess would measure the wrong coast. The smoothing distance is four spacings unless the caller gives one.
@@ -13,11 +13,12 @@
 4. The distances on each transect are listed in order of survey date.
 5. Every place where a returned transect crosses a shoreline is listed, and nothing else is.
 6. No transect is shortened or left out unless I'm told why, and the neighbour that's named really is in its way.
+7. A transect keeps every crossing that's short of its conflict, and I'm told exactly how many it lost.
 
 ## Other rules
 - An open baseline keeps its drawn ends. One that ends where it began is a ring, and is smoothed all the way round.
 - The first transect is at the start of the smoothed baseline. What's left after the last whole spacing has none.
-- A shoreline that touches a transect, to within a micrometre, counts as crossing it. One that runs along a transect gives two distances, where it joins and where it leaves.
+- A shoreline that touches a transect, to within a micrometre, counts as crossing it. One that runs along a transect gives two distances, where it joins and where it leaves. If the transect is trimmed between the two, only the nearer is kept.
 - Crossings with the same date are in the order that their surveys were given, and then nearest first.
 - Two transects that only touch count as crossing.
 - If two conflicting transects have equally far shorelines, the one that's earlier on the baseline goes first.

@@ -56,14 +56,30 @@ A `Survey` is one unbroken line, so give a shoreline with gaps as several survey
 Two transects conflict if they'd cross before the farthest shoreline of either. The one whose farthest shoreline is nearer has priority, but one that's already past its own farthest shoreline always gives way. The one that gives way is trimmed back to its last shoreline before the conflict, or dropped if there's none.
 
 ## What's checked
-**Proved,** for every call that returns:
-- No returned transect crosses another before the other's farthest shoreline. This rests on the function that says where two segments touch, which is only tested.
+**Proved** of `cast`, for every call that returns:
+- No returned transect crosses another before the other's farthest shoreline.
 - Each transect's crossings are in order of date.
-- The step that trims and drops passes each transect on unchanged, or names it in an adjustment.
-- A survey that's made as restricted gives none from `points()`.
+- Each transect either comes back just as it was cast, or has exactly one adjustment, whose origin, action, new length and count of lost crossings are right. A trimmed one ends at a shoreline, and keeps every crossing up to there. Both lists are in order along the baseline.
+- The neighbour that an adjustment names is returned, and is met at the stated distance, before its own farthest shoreline. No crossing that's more than a micrometre short of there is lost.
+- A transect only loses a crossing if one that has priority is in its way.
+- Before trimming, each crossing is a place where the transect meets an edge of that survey, and has the survey's date. Each edge that it meets has a crossing, unless it just carries on from a nearer meeting.
+- Transects are cast at the given length, toward the given side, at distances along the smoothed baseline that are a spacing apart to within `spacing_tolerance`, until there's no room for another.
+- Whether a call is refused, and why, doesn't depend on the surveys.
 
-**Enforced by the compiler:** a restricted survey keeps its points inside a sealed function that gives distances. No code, even in this package, can read, print, trace or encode them. A `SurveyError` holds no data.
+**Proved** of surveys:
+- One is accepted just when it has at least two points, all within range.
+- `points()` gives an open survey's points unchanged, and none for a restricted one.
+- A restricted survey holds only its date outside its seal, and gives the same distances as an open one would.
 
-**Only tested,** by examples and against separately written geometry on generated coasts: the smoothing; that origins lie on the smoothed baseline at the spacing and at right angles; that the listed crossings are the true ones; which transect gives way, and its reason; and that valid input is accepted.
+**Where the proofs stop:**
+- "Crosses" and "meets" mean that the package's own functions find that two segments touch and that their bounding boxes overlap. Two transects cross if each is found to touch the other. That those functions agree with true geometry is only tested.
+- Finding the point and the heading at a distance along the baseline is only tested, so the tolerance is proved of the distances and tested of the origins. The spacing proof supposes a smoothed baseline of at most 200,000 km, and that smoothing never lengthens a line is only tested.
+- Nothing proves that a call finishes or doesn't panic. The number of transects has no cap, so a fine spacing on a long baseline can use up the memory.
+
+**Enforced by the compiler:** a restricted survey keeps its points inside a sealed function that gives distances. No code, even a new method in this package, can read, print, trace or encode them, short of changing what the seal holds. A `SurveyError` holds no data. test/restricted_points.sh tries the ways in from another program. None of this stops points from being worked out from distances.
+
+**Checked at run time:** the ranges of the settings and the baseline, and that each transect's origin, direction and length are finite.
+
+**Only tested,** by examples, against separately written geometry on generated coasts, and against a plain model of trimming: the smoothing; that origins lie on the smoothed baseline, at right angles; that no crossing is listed twice; the far end of a shoreline that runs along a transect; the order of crossings with one date; that the conflict which is named is the first; the wording of messages; and that a valid baseline and settings are accepted.
 
 test/long_coast.stet casts 114,000 transects against two million surveyed points, in about 3 seconds and 500 MB.
