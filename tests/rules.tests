@@ -202,6 +202,21 @@ test "the rules hold when every transect aims at the middle of an island" {
   expect casting.transects.all(transect => transect.crossings[0].distance.is_near(69.3, 0.1))
 }
 
+// Runs anticlockwise round the map's origin, through this many radians.
+fn arc(radius: F64, angle: F64, edges: Int) -> List<Point> {
+  List.filled_by(edges + 1, i => {
+    turned = angle * F64(i) / F64(edges)
+    point(turned.cos(), turned.sin()) * radius
+  })
+}
+
+test "long smoothing doesn't make close transects cross on a gentle bend" {
+  // They aim at a centre that's 5 km away, and the shore is less than a third of the way there.
+  shore = Survey.open(new_year(2020), arc(3500.0, 3.0, 300))
+  settings = Settings { spacing: 5.0, length: 1600.0, shore: :left, smoothing: 2500.0 }
+  expect cast(arc(5000.0, 3.0, 300), [shore], settings).adjustments.size == 0
+}
+
 test "distances at the ends of their ranges are accepted" {
   size = each(0.02, 100.0, 4e7)
   corner = each(point(0.0, 0.0), point(-1e8, -1e8))
