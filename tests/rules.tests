@@ -1,6 +1,7 @@
 // Checks whole castings against the rules in NOTES.md, as a user of the package would, with
 // geometry that's written separately from the package's.
 
+import math { tau }
 import random
 import transects { Casting, Point, Settings, Survey, Transect, cast }
 import ../helpers { Sketch, distance_to_line, line, new_year, point, sketched }
@@ -215,6 +216,33 @@ test "long smoothing doesn't make close transects cross on a gentle bend" {
   shore = Survey.open(new_year(2020), arc(3500.0, 3.0, 300))
   settings = Settings { spacing: 5.0, length: 1600.0, shore: :left, smoothing: 2500.0 }
   expect cast(arc(5000.0, 3.0, 300), [shore], settings).adjustments.size == 0
+}
+
+type Radius = Int where 10 <= it <= 100_000
+type Count = Int where 8 <= it <= 3000
+type Percent = Int where 2 <= it <= 90
+
+test "transects from a circle only meet near its centre, at any spacing and smoothing" (
+  radius: Radius,
+  count: Count,
+  share: Percent,
+) {
+  // The mean of an arc is nearer the centre than the arc is.
+  half_angle = tau / 2.0 * F64(share) / 100.0
+  smoothed_radius = F64(radius) * half_angle.sin() / half_angle
+
+  // The last transect is most of a spacing short of the first.
+  spacing = tau * smoothed_radius / (F64(count) - 0.1)
+  smoothing = 2.0 * half_angle * F64(radius)
+  shore = Survey.open(new_year(2020), arc(0.1 * smoothed_radius, tau, 100))
+  settings = Settings { spacing, length: 0.91 * smoothed_radius, shore: :left, smoothing }
+  casting = cast(arc(F64(radius), tau, 5000), [shore], settings)
+  expect casting.adjustments.size == 0
+  expect casting.transects.size == count
+  for transect in casting.transects {
+    expect transect.origin.length().is_near(smoothed_radius, 1e-3 * smoothed_radius)
+    expect transect.crossings.size == 1
+  }
 }
 
 test "distances at the ends of their ranges are accepted" {
