@@ -17,6 +17,7 @@
 
 ## Other rules
 - An open baseline keeps its drawn ends. One that ends where it began is a ring, and is smoothed all the way round.
+- The smoothed baseline is made of straight edges, with at least about 16 to a spacing where it bends. So on a steady bend, two neighbours meet within about 6% of where true right angles to the curve would.
 - The first transect is at the start of the smoothed baseline. What's left after the last whole spacing has none.
 - A shoreline that touches a transect, to within a micrometre, counts as crossing it. One that runs along a transect gives two distances, where it joins and where it leaves. If the transect is trimmed between the two, only the nearer is kept.
 - Crossings with the same date are in the order that their surveys were given, and then nearest first.

@@ -1,8 +1,8 @@
 import ./helpers { Sketch, distance_to_line, is_near, line, point, sketched, walk }
 
-fn smoothed(points: [Point], window: F64) -> Polyline {
+fn smoothed(points: [Point], window: F64, longest_edge: F64 = 1e8) -> Polyline {
   drawn = Polyline.through(points) else panic("the test's line has a length")
-  smooth(drawn, window) else panic("the test's line is longer than the window")
+  smooth(drawn, window, longest_edge) else panic("the test's line is longer than the window")
 }
 
 test "a straight line is unchanged, however unevenly it was drawn" {
@@ -37,6 +37,18 @@ test "a tiny window on a long line needs few points" {
   expect smoothed(line([(0.0, 0.0), (1e7, 0.0), (1e7, 1e7)]), 0.01).points.size < 140
 }
 
+test "a bend is drawn with short edges, and the straight line beyond it with one" {
+  corner = smoothed(line([(-900.0, 0.0), (0.0, 0.0), (0.0, 900.0)]), 400.0, longest_edge: 0.1)
+  edges = List.filled_by(corner.points.size - 1, i => corner.stations[i + 1] - corner.stations[i])
+  expect edges[0] > 690.0 and edges[edges.size - 1] > 690.0
+  expect edges[1..edges.size - 1].all(edge => edge < 0.101)
+
+  // The mean of a right angle's two arms follows a parabola.
+  for place in corner.points.filter(place => place.x < 0.0 and place.y > 0.0) {
+    expect ((-place.x).sqrt() + place.y.sqrt()).is_near(200.0.sqrt(), 1e-6)
+  }
+}
+
 test "a ring is rounded where it was closed, like at its other corners" {
   square = line([(0.0, 0.0), (100.0, 0.0), (100.0, 100.0), (0.0, 100.0), (0.0, 0.0)])
   result = smoothed(square, 40.0)
@@ -48,7 +60,7 @@ test "a ring is rounded where it was closed, like at its other corners" {
 test "a ring inside its window shrinks to nothing" {
   ring =
     Polyline.through(line([(0.0, 0.0), (9.0, 0.0), (0.0, 9.0), (0.0, 0.0)])) else panic("a ring")
-  expect smooth(ring, 1000.0) is none
+  expect smooth(ring, 1000.0, 1.0) is none
 }
 
 test "a ring that's only just longer than its window is kept" {
@@ -81,7 +93,7 @@ fn plain_mean(points: [Point], length: F64, station: F64, window: F64) -> Point 
 test "the result follows a plain moving average" (sketch: Sketch) {
   points = sketched(sketch)
   drawn = Polyline.through(points) else return
-  result = smoothed(points, 15.0)
+  result = smoothed(points, 15.0, longest_edge: each(1e8, 0.05))
   for i in 0..=40 {
     expected = plain_mean(points, drawn.length(), drawn.length() * F64(i) / 40.0, 15.0)
     expect distance_to_line(expected, result.points) < 0.001
@@ -94,7 +106,7 @@ test "smoothing never lengthens a line, or takes it outside what was drawn" (ske
   window = each(0.01, 15.0, 300.0, 1e8)
   if drawn.is_ring() and window >= drawn.length() { return }
 
-  result = smoothed(points, window)
+  result = smoothed(points, window, longest_edge: each(1e8, 0.5))
   expect result.length() <= drawn.length() + 1e-6
   for toward in line([(1.0, 0.0), (1.0, 1.0), (0.0, 1.0), (-1.0, 1.0)]) {
     reaches = points.map(place => place.dot(toward))

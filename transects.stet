@@ -31,6 +31,10 @@ pub const spacing_tolerance = 0.001
 // Below this, the tolerance would be a large part of the distance.
 const smallest_distance = 0.01
 
+// A bend is drawn as straight edges, and two transects turn toward each other by all the corners
+// between them. With this many edges between, that's within a sixteenth of the bend's true turn.
+const edges_per_spacing = 16.0
+
 // As seen by someone who follows the baseline from its first point to its last.
 pub type Side = left | right
 
@@ -104,7 +108,8 @@ fn smoothed_baseline(baseline: [Point], settings: Settings) -> Polyline {
   check_range(:length, settings.length)
   if settings.smoothing is some(smoothing) { check_range(:smoothing, smoothing) }
 
-  smooth(checked_baseline(baseline), settings.smoothing else (4.0 * settings.spacing))
+  window = settings.smoothing else (4.0 * settings.spacing)
+  smooth(checked_baseline(baseline), window, settings.spacing / edges_per_spacing)
     else fail CastError.baseline_smoothed_away
 }
 

@@ -218,7 +218,8 @@ test "long smoothing doesn't make close transects cross on a gentle bend" {
   expect cast(arc(5000.0, 3.0, 300), [shore], settings).adjustments.size == 0
 }
 
-type Radius = Int where 10 <= it <= 100_000
+// A smaller circle could need a spacing that's under the least allowed.
+type Radius = Int where 50 <= it <= 100_000
 type Count = Int where 8 <= it <= 3000
 type Percent = Int where 2 <= it <= 90
 
