@@ -246,6 +246,21 @@ test "transects from a circle only meet near its centre, at any spacing and smoo
   }
 }
 
+fn length_of(points: [Point]) -> F64 {
+  var length = 0.0
+  for i in 1..points.size { length += (points[i] - points[i - 1]).length() }
+  length
+}
+
+test "a ring that's divided into 60 spacings has 60 transects, and loses none" {
+  ring = arc(500.0, tau, 40)
+  settings = Settings { spacing: 50.0, length: 150.0, shore: :left, smoothing: 200.0 }
+  spacing = length_of(cast(ring, [], settings).smoothed_baseline) / 60.0
+  casting = checked_cast(ring, [arc(400.0, tau, 77)], Settings { ..settings, spacing })
+  expect casting.adjustments == []
+  expect casting.transects.size == 60
+}
+
 test "distances at the ends of their ranges are accepted" {
   size = each(0.02, 100.0, 4e7)
   corner = each(point(0.0, 0.0), point(-1e8, -1e8))
