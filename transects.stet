@@ -182,11 +182,21 @@ spec fn is_placed(number: Size, segment: Segment, baseline: Polyline, settings: 
 // limit here, but that smoothing doesn't lengthen one is only tested.
 spec fn are_spaced(count: Size, baseline: Polyline, spacing: F64) -> Bool {
   if 0.0 <= baseline.length() <= 2e8 {
-    count >= 1
-      and F64(count - 1) * spacing <= baseline.length() + spacing_tolerance
-      and F64(count) * spacing > baseline.length()
-      and every number in 1..count {
-        (F64(number) * spacing - F64(number - 1) * spacing - spacing).abs() <= spacing_tolerance
-      }
+    count >= 1 and stop_in_time(count, baseline, spacing) and every number in 1..count {
+      (F64(number) * spacing - F64(number - 1) * spacing - spacing).abs() <= spacing_tolerance
+    }
+  }
+}
+
+// On a ring, the last and the first are neighbours too, and are from a half to one and a half
+// spacings apart.
+spec fn stop_in_time(count: Size, baseline: Polyline, spacing: F64) -> Bool {
+  last = F64(count - 1) * spacing
+  next = F64(count) * spacing
+  if baseline.is_ring() {
+    (count == 1 or last + spacing / 2.0 <= baseline.length() + spacing_tolerance)
+      and next + spacing / 2.0 > baseline.length() - spacing_tolerance
+  } else {
+    last <= baseline.length() + spacing_tolerance and next > baseline.length()
   }
 }

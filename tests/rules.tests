@@ -261,6 +261,19 @@ test "a ring that's divided into 60 spacings has 60 transects, and loses none" {
   expect casting.transects.size == 60
 }
 
+type Hundredths = Int where -49 <= it <= 49
+
+test "the last transect on a ring doesn't crowd the first" (count: Count, left_over: Hundredths) {
+  ring = arc(500.0, tau, 500)
+  settings = Settings { spacing: 50.0, length: 400.0, shore: :left, smoothing: 200.0 }
+  length = length_of(cast(ring, [], settings).smoothed_baseline)
+  spacing = length / (F64(count) + F64(left_over) / 100.0)
+  shore = Survey.open(new_year(2020), arc(150.0, tau, 100))
+  casting = cast(ring, [shore], Settings { ..settings, spacing })
+  expect casting.adjustments == []
+  expect casting.transects.size == count
+}
+
 test "distances at the ends of their ranges are accepted" {
   size = each(0.02, 100.0, 4e7)
   corner = each(point(0.0, 0.0), point(-1e8, -1e8))
