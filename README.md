@@ -39,7 +39,7 @@ Coordinates are metres on a flat map, such as UTM, with x to the east and y to t
 
 | Setting | Meaning |
 |-|-|
-| `spacing` | The distance between origins along the smoothed baseline, to within `spacing_tolerance`, which is 1 mm. |
+| `spacing` | The distance between origins along the smoothed baseline, to within `spacing_tolerance`, which is 1 mm. If the baseline ends where it began, the gap from the last origin to the first is from a half to one and a half spacings. |
 | `length` | How far each transect runs, unless it's trimmed. |
 | `shore` | `:left` or `:right`, as you follow the baseline from its first point. |
 | `smoothing` | The length of baseline that's averaged for each place on it. The default is four spacings. More evens out a shakier hand, but cuts corners more. |
@@ -63,7 +63,7 @@ Two transects conflict if they'd cross before the farthest shoreline of either. 
 - The neighbour that an adjustment names is returned, and is met at the stated distance, before its own farthest shoreline. No crossing that's more than a micrometre short of there is lost.
 - A transect only loses a crossing if one that has priority is in its way.
 - Before trimming, each crossing is a place where the transect meets an edge of that survey, and has the survey's date. Each edge that it meets has a crossing, unless it just carries on from a nearer meeting.
-- Transects are cast at the given length, toward the given side, at distances along the smoothed baseline that are a spacing apart to within `spacing_tolerance`, until there's no room for another.
+- Transects are cast at the given length, toward the given side, at distances along the smoothed baseline that are a spacing apart to within `spacing_tolerance`, until there's no room for another. On a ring, they stop at least half a spacing short of the first.
 - Whether a call is refused, and why, doesn't depend on the surveys.
 
 **Proved** of surveys:

@@ -151,11 +151,7 @@ fn lay_out(baseline: Polyline, settings: Settings) -> List<Segment> {
   claim are_spaced(result.size, baseline, settings.spacing)
   claim every number, segment in result { is_placed(number, segment, baseline, settings) }
 
-  // A baseline that's a whole number of spacings long gets its last transect, however it rounds.
-  last = ((baseline.length() + touching) / settings.spacing).floor().to_int()
-    else panic("the length and the spacing are in range")
-
-  List.filled_by(last + 1, number => {
+  List.filled_by(transect_count(baseline, settings.spacing), number => {
     position = baseline.at(F64(number) * settings.spacing)
     direction = match settings.shore {
       :left => position.heading.turned_left()
@@ -164,6 +160,34 @@ fn lay_out(baseline: Polyline, settings: Settings) -> List<Segment> {
 
     Segment { origin: position.point, direction, length: settings.length }
   })
+}
+
+fn transect_count(baseline: Polyline, spacing: F64) -> Size {
+  proved require smallest_distance <= spacing <= largest_distance
+
+  claim are_spaced(result, baseline, spacing)
+
+  if baseline.is_ring() {
+    // Its end is its start, which already has a transect.
+    stations_within(max(baseline.length() - spacing / 2.0, 0.0), spacing)
+  } else {
+    // If it's a whole number of spacings long, it gets its last transect, however that rounds.
+    stations_within(baseline.length() + touching, spacing)
+  }
+}
+
+// How many multiples of the spacing there are from 0 to this distance.
+fn stations_within(distance: F64, spacing: F64) -> Size {
+  proved require smallest_distance <= spacing <= largest_distance
+
+  claim if 0.0 <= distance <= 2.1e8 {
+    result >= 1
+      and F64(result - 1) * spacing <= distance + 1e-7
+      and F64(result) * spacing >= distance - 1e-7
+  }
+
+  last = (distance / spacing).floor().to_int() else panic("the length and the spacing are in range")
+  last + 1
 }
 
 // It starts its number of spacings along the baseline, and points a quarter turn toward the shore.

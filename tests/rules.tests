@@ -199,7 +199,8 @@ test "the rules hold when every transect aims at the middle of an island" {
     checked_cast(baseline, [island], Settings { spacing: 10.0, length: 150.0, shore: :left })
 
   // Every one keeps the near side of the island, including those where the ring was closed.
-  expect casting.transects.size == 63
+  expect casting.transects.size == 62
+  expect casting.adjustments.all(adjustment => adjustment.action is :trimmed(_))
   expect casting.transects.all(transect => transect.crossings[0].distance.is_near(69.3, 0.1))
 }
 
@@ -262,6 +263,11 @@ test "a ring that's divided into 60 spacings has 60 transects, and loses none" {
 }
 
 type Hundredths = Int where -49 <= it <= 49
+
+test "a ring that's shorter than a spacing has one transect" {
+  settings = Settings { spacing: each(700.0, 1e8), length: 50.0, shore: :left, smoothing: 10.0 }
+  expect cast(arc(100.0, tau, 40), [], settings).transects.size == 1
+}
 
 test "the last transect on a ring doesn't crowd the first" (count: Count, left_over: Hundredths) {
   ring = arc(500.0, tau, 500)
