@@ -4,57 +4,64 @@
 import time { Date }
 import transects { Point, Settings, Survey, cast }
 
-const coast_length = 100_000.0
-const edge_count = 20_000
+const coast_length = 60_000.0
+const edge_count = 12_000
 const year_count = 10
-const slowest_ratio = 5
+const slowest_ratio = 4
 
-// It runs diagonally, which is the worst case for bounding boxes.
-fn coast(edges: Int, inland: F64) -> List<Point> {
+// The heading is in degrees from east. A diagonal coast is the worst case for bounding boxes.
+data Trial { heading: F64 = 45.0, length: F64 = 500.0 }
+
+fn coast(trial: Trial, edges: Int, inland: F64) -> List<Point> {
+  ahead = Point { x: trial.heading.to_radians().cos(), y: trial.heading.to_radians().sin() }
+  left = Point { x: -ahead.y, y: ahead.x }
   List.filled_by(edges + 1, i => {
     along = coast_length * F64(i) / F64(edges)
     across = inland + 100.0 * (along / 450.0).sin()
-    Point { x: 400_000.0, y: 5_000_000.0 }
-      + Point { x: along - across, y: along + across } / 2.0.sqrt()
+    Point { x: 400_000.0, y: 5_000_000.0 } + ahead * along + left * across
   })
 }
 
-data Trial { name: Text, length: F64 = 500.0 }
-
-fn yearly_surveys() -> List<Survey> {
+fn surveys_for(trial: Trial) -> List<Survey> {
   var surveys = List<Survey>()
   for year in 0..year_count {
     date = Date.of(2000 + year, 6, 1) else panic("a valid date")
-    surveys.push(Survey.restricted(date, coast(edge_count, 300.0 + 5.0 * F64(year))))
+    surveys.push(Survey.restricted(date, coast(trial, edge_count, 300.0 + 5.0 * F64(year))))
   }
 
   surveys
 }
 
-// Returns the number of crossings, and the best of three times.
+// Returns the number of crossings, and how long it took to find them.
 fn run(trial: Trial) -> (Int, Duration) {
-  baseline = coast(2000, 0.0)
-  surveys = yearly_surveys()
+  baseline = coast(trial, 1200, 0.0)
+  surveys = surveys_for(trial)
   settings = Settings { spacing: 5.0, length: trial.length, shore: :left, smoothing: 250.0 }
-  var crossings = 0, best = 1h
+  started = Clock.monotonic()
+  casting = cast(baseline, surveys, settings)
+  time = Clock.monotonic() - started
+  crossings = casting.transects.sum(transect => transect.crossings.size)
+  Console.print("{trial}: {crossings} crossings in {time}")
+  (crossings, time)
+}
+
+// The machine may be busy for a moment, so a slow trial is timed again.
+fn keeps_up(trial: Trial) -> Bool {
   for _ in 0..3 {
-    started = Clock.monotonic()
-    casting = cast(baseline, surveys, settings)
-    best = min(best, Clock.monotonic() - started)
-    crossings = casting.transects.sum(transect => transect.crossings.size)
+    (usual_crossings, usual_time) = run(Trial {})
+    (crossings, time) = run(trial)
+    if crossings != usual_crossings or crossings < 120_000 { return false }
+    if time <= usual_time * slowest_ratio { return true }
   }
 
-  Console.print("{trial.name}: {crossings} crossings in {best}")
-  (crossings, best)
+  false
 }
 
 fn main() -> u8 {
-  trials = [Trial { name: "the longest transects", length: 1e8 }]
+  var trials = List<Trial>()
+  for heading in [0.0, 45.0, 120.0, 250.0] {
+    for length in [20_000.0, 1e8] { trials.push(Trial { heading, length }) }
+  }
 
-  (usual_crossings, usual_time) = run(Trial { name: "the usual way" })
-  failures = trials.map(run).count(((crossings, time)) => {
-    crossings != usual_crossings or time > usual_time * slowest_ratio
-  })
-
-  if failures == 0 and usual_crossings > 200_000 { 0 } else { 1 }
+  if trials.all(keeps_up) { 0 } else { 1 }
 }
