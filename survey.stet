@@ -3,7 +3,8 @@
 part proofs/survey
 
 import time { Date }
-import ./bounds { Bounds, BoundsTree }
+import ./bounds { Bounds }
+import ./bounds_tree { BoundsTree }
 import ./geometry { Point, largest_distance, touching }
 import ./segment { Segment, Stretch }
 

@@ -5,7 +5,7 @@
 
 part proofs/untangling
 
-import ./bounds { BoundsTree }
+import ./bounds_tree { BoundsTree }
 import ./geometry { Point, touching }
 import ./measuring { Crossing, Transect }
 import ./segment { start_is_covered, start_stops_short }

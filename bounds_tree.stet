@@ -1,0 +1,62 @@
+// A tree of boxes, which finds the few that matter without looking at the rest.
+
+import ./bounds { Bounds }
+
+const group_size = 8
+
+// Each level above the first has one box for every `group_size` boxes in a row of the level below.
+// That needs no sorting, because things that are in a row along a line are near each other.
+pub type BoundsTree { pub readonly boxes: List<Bounds>, groups: Box<BoundsTree>? }
+  claim if @groups is some(above) {
+    are_grouped(@boxes, above.boxes)
+  } else {
+    @boxes.size <= group_size
+  }
+
+spec fn are_grouped(boxes: [Bounds], groups: [Bounds]) -> Bool {
+  every index in 0..boxes.size {
+    index / group_size < groups.size and groups[index / group_size].covers(boxes[index])
+  }
+}
+
+pub fn BoundsTree.new(take boxes: List<Bounds>) -> BoundsTree {
+  claim identical(result.boxes, old boxes)
+  decreases boxes.size
+
+  if boxes.size <= group_size { return BoundsTree { boxes, groups: none } }
+
+  var groups = List<Bounds>()
+  for index, box in boxes {
+    invariant groups.size == (index + group_size - 1) / group_size
+    invariant are_grouped(boxes[..index], groups)
+
+    if index % group_size == 0 {
+      groups.push(box)
+    } else {
+      groups[index / group_size] = groups[index / group_size].union(box)
+    }
+  }
+
+  BoundsTree { boxes, groups: Box.of(BoundsTree.new(groups)) }
+}
+
+// The positions of the boxes that overlap the area, in order.
+pub fn BoundsTree.overlapping(self, area: Bounds) -> List<Size> {
+  claim every index, box in @boxes {
+    if box.overlaps(area) { result.has(index) }
+  }
+
+  groups: List<Size> = if @groups is some(above) { above.overlapping(area) } else { [0] }
+  var found = List<Size>()
+  for done, group in groups {
+    invariant every index, box in @boxes {
+      if box.overlaps(area) and groups[..done].has(index / group_size) { found.has(index) }
+    }
+
+    for index in group * group_size..min((group + 1) * group_size, @boxes.size) {
+      if @boxes[index].overlaps(area) { found.push(index) }
+    }
+  }
+
+  found
+}
