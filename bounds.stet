@@ -29,6 +29,16 @@ pub spec fn Bounds.covers(self, other: Bounds) -> Bool {
   @west <= other.west and other.east <= @east and @south <= other.south and other.north <= @north
 }
 
+pub spec fn Bounds.holds(self, point: Point) -> Bool {
+  @west <= point.x <= @east and @south <= point.y <= @north
+}
+
+pub proof fn holds_its_ends(a: Point, b: Point) {
+  require not a.has_nan(), not b.has_nan()
+
+  claim Bounds.around(a, b).holds(a) and Bounds.around(a, b).holds(b)
+}
+
 pub spec fn is_between(a: F64, middle: F64, b: F64) -> Bool { a <= middle <= b or b <= middle <= a }
 
 pub proof fn covers_what_is_between(a: Point, middle: Point, b: Point) {

@@ -1,6 +1,7 @@
 // A tree of boxes, which finds the few that matter without looking at the rest.
 
 import ./bounds { Bounds }
+import ./segment { Segment, passes_what_covers }
 
 const group_size = 8
 
@@ -40,21 +41,29 @@ pub fn BoundsTree.new(take boxes: List<Bounds>) -> BoundsTree {
   BoundsTree { boxes, groups: Box.of(BoundsTree.new(groups)) }
 }
 
-// The positions of the boxes that overlap the area, in order.
-pub fn BoundsTree.overlapping(self, area: Bounds) -> List<Size> {
+// The positions of the boxes that the segment passes through, in order.
+pub fn BoundsTree.along(self, segment: Segment) -> List<Size> {
   claim every index, box in @boxes {
-    if box.overlaps(area) { result.has(index) }
+    if segment.passes_through(box) { result.has(index) }
   }
 
-  groups: List<Size> = if @groups is some(above) { above.overlapping(area) } else { [0] }
+  groups: List<Size> = if @groups is some(above) { above.along(segment) } else { [0] }
+  prove every index, box in @boxes {
+    if segment.passes_through(box) { groups.has(index / group_size) }
+  } by {
+    if @groups is some(above) {
+      passes_what_covers(segment, box, above.boxes[index / group_size])
+    }
+  }
+
   var found = List<Size>()
   for done, group in groups {
     invariant every index, box in @boxes {
-      if box.overlaps(area) and groups[..done].has(index / group_size) { found.has(index) }
+      if segment.passes_through(box) and groups[..done].has(index / group_size) { found.has(index) }
     }
 
     for index in group * group_size..min((group + 1) * group_size, @boxes.size) {
-      if @boxes[index].overlaps(area) { found.push(index) }
+      if segment.passes_through(@boxes[index]) { found.push(index) }
     }
   }
 

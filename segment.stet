@@ -2,7 +2,7 @@
 
 part proofs/segment
 
-import ./bounds { Bounds, covers_what_is_between, is_between }
+import ./bounds { Bounds, covers_what_is_between, holds_its_ends, is_between }
 import ./geometry { Point, touching }
 
 // The direction is a unit vector.
@@ -23,6 +23,22 @@ pub fn Segment.end(self) -> Point {
 }
 
 pub fn Segment.bounds(self) -> Bounds { Bounds.around(@origin, @end()) }
+
+// If this is false, the segment touches nothing in the box. Overlapping bounds aren't enough to go
+// by, since those of a long, slanting segment cover far more than it does.
+pub fn Segment.passes_through(self, box: Bounds) -> Bool {
+  box.overlaps(@bounds()) and not @is_beside(box)
+}
+
+// Whether the whole box is on one side of the line that the segment lies on.
+fn Segment.is_beside(self, box: Bounds) -> Bool {
+  a = @leftward(Point { x: box.west, y: box.south })
+  b = @leftward(Point { x: box.west, y: box.north })
+  c = @leftward(Point { x: box.east, y: box.south })
+  d = @leftward(Point { x: box.east, y: box.north })
+  (a > touching and b > touching and c > touching and d > touching)
+    or (a < -touching and b < -touching and c < -touching and d < -touching)
+}
 
 // How far along this segment it first touches the other one.
 pub fn Segment.distance_to(self, other: Segment) -> F64? {

@@ -61,3 +61,12 @@ test "a segment with no length meets only what passes through it" {
   expect speck.distance_to(drawn((0, 2), (2, 0), point(0.0, 0.0), 1.0)) is some(it) and it == 0.0
   expect speck.distance_to(drawn((0, 3), (3, 0), point(0.0, 0.0), 1.0)) is none
 }
+
+test "a slanting segment passes through the boxes that it touches, and not all within its bounds" {
+  segment = drawn((0, 0), (9, 9), point(0.0, 0.0), 1.0)
+  expect segment.passes_through(Bounds.around(point(4.0, 3.0), point(5.0, 6.0)))
+  expect segment.passes_through(Bounds.around(point(4.0, 4.0), point(5.0, 3.0)))
+  expect not segment.passes_through(Bounds.around(point(4.001, 4.0), point(5.0, 3.0)))
+  expect not segment.passes_through(Bounds.around(point(4.0, 4.001), point(3.0, 5.0)))
+  expect not segment.passes_through(Bounds.around(point(9.001, 9.0), point(10.0, 10.0)))
+}

@@ -6,7 +6,7 @@ import time { Date }
 import ./bounds { Bounds }
 import ./bounds_tree { BoundsTree }
 import ./geometry { Point, largest_distance, touching }
-import ./segment { Segment, Stretch }
+import ./segment { Segment, Stretch, passes_what_it_touches }
 
 // What's sealed can't be printed, traced, compared, encoded or passed to a port.
 sealed Restricted
@@ -125,7 +125,15 @@ fn Shoreline.contacts(self, segment: Segment) -> List<Stretch> {
   claim are_contacts(result, segment, @points)
 
   var contacts = List<Stretch>()
-  nearby = @edges.overlapping(segment.bounds())
+  nearby = @edges.along(segment)
+  prove every edge in 0..@points.size - 1 {
+    if is_nearby(segment, @points, edge) and contact_with(segment, @points, edge) is not none {
+      nearby.has(edge)
+    }
+  } by {
+    passes_what_it_touches(segment, @points[edge], @points[edge + 1])
+  }
+
   for done, edge in nearby {
     invariant every contact in contacts { is_contact(contact, segment, @points) }
     invariant every other in nearby[..done] { is_found(other, contacts, segment, @points) }

@@ -8,7 +8,9 @@ part proofs/untangling
 import ./bounds_tree { BoundsTree }
 import ./geometry { Point, touching }
 import ./measuring { Crossing, Transect }
-import ./segment { start_is_covered, start_stops_short }
+import ./segment {
+  Segment, passes_what_covers, passes_what_it_touches, start_is_covered, start_stops_short,
+}
 
 // A trimmed transect ends at the last shoreline before the conflict, and this holds its new length.
 // If there's no such shoreline, it's dropped.
@@ -50,7 +52,7 @@ pub fn untangle(transects: [Transect]) -> (List<Transect>, List<Adjustment>) {
   claim are_called_for(transects, result.0, result.1)
   claim respect_priority(transects, result.0, result.1)
 
-  tree = BoundsTree.new(transects.map(transect => transect.segment().bounds()))
+  tree = BoundsTree.new(transects.map(transect => transect.reach().bounds()))
   cores = settle_cores(transects, tree)
   var kept = List<Transect>(), adjustments = List<Adjustment>()
   for number, transect in transects {
@@ -160,8 +162,9 @@ fn first_conflict(transect: Transect, cores: [Transect?], tree: BoundsTree) -> C
   }
 
   whole = transect.segment()
+  proof passes_what_it_meets(whole, cores, tree)
   var first: Conflict? = none
-  for neighbour in tree.overlapping(whole.bounds()) {
+  for neighbour in tree.along(whole) {
     if neighbour == transect.number { continue }
     core = cores[neighbour] else continue
     distance = whole.distance_to(core.segment()) else continue

@@ -34,7 +34,7 @@ spec fn gave_way_to(
 
 spec fn is_tree_of(tree: BoundsTree, transects: [Transect]) -> Bool {
   tree.boxes.size == transects.size and every number, transect in transects {
-    identical(tree.boxes[number], transect.segment().bounds())
+    identical(tree.boxes[number], transect.reach().bounds())
   }
 }
 
@@ -74,6 +74,7 @@ spec fn is_clear(transect: Transect, cores: [Transect?]) -> Bool {
 
 // A core that stops short of its transect's first conflict crosses no other core.
 proof fn fits_among(found: Transect?, transect: Transect, cores: [Transect?]) {
+  require transect.is_well_formed()
   require if found is some(core) {
     core.is_core_of(transect) and every neighbour in 0..cores.size {
       if neighbour != transect.number
@@ -85,12 +86,12 @@ proof fn fits_among(found: Transect?, transect: Transect, cores: [Transect?]) {
   }
 
   claim if found is some(core) {
-    transect.segment().bounds().covers(core.segment().bounds())
+    transect.reach().bounds().covers(core.segment().bounds())
       and crosses_no_other(core, transect.number, cores)
   }
 
   if found is some(core) {
-    start_is_covered(core.segment(), transect.segment())
+    start_is_covered(core.segment(), transect.reach())
     prove every neighbour in 0..cores.size {
       if neighbour != transect.number and cores[neighbour] is some(other) {
         core.segment().distance_to(other.segment()) is none
@@ -99,6 +100,22 @@ proof fn fits_among(found: Transect?, transect: Transect, cores: [Transect?]) {
       if neighbour != transect.number and cores[neighbour] is some(other) {
         start_stops_short(core.segment(), transect.segment(), other.segment())
       }
+    }
+  }
+}
+
+// So a search of the tree misses no core that the segment meets.
+proof fn passes_what_it_meets(whole: Segment, cores: [Transect?], tree: BoundsTree) {
+  require are_covered(cores, tree)
+
+  claim every number in 0..cores.size {
+    if cores[number] is some(core) and whole.distance_to(core.segment()) is not none {
+      whole.passes_through(tree.boxes[number])
+    }
+  } by {
+    if cores[number] is some(core) {
+      passes_what_it_touches(whole, core.origin, core.segment().end())
+      passes_what_covers(whole, core.segment().bounds(), tree.boxes[number])
     }
   }
 }

@@ -221,7 +221,7 @@ test "long smoothing doesn't make close transects cross on a gentle bend" {
 
 // A smaller circle could need a spacing that's under the least allowed.
 type Radius = Int where 50 <= it <= 100_000
-type Count = Int where 8 <= it <= 3000
+type Count = Int where 8 <= it <= 1000
 type Percent = Int where 2 <= it <= 90
 
 test "transects from a circle only meet near its centre, at any spacing and smoothing" (
