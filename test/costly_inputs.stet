@@ -10,7 +10,7 @@ const year_count = 10
 const slowest_ratio = 4
 
 // The heading is in degrees from east. A diagonal coast is the worst case for bounding boxes.
-data Trial { heading: F64 = 45.0, length: F64 = 500.0 }
+data Trial { heading: F64 = 45.0, length: F64 = 500.0, pieces: Int = 1 }
 
 fn coast(trial: Trial, edges: Int, inland: F64) -> List<Point> {
   ahead = Point { x: trial.heading.to_radians().cos(), y: trial.heading.to_radians().sin() }
@@ -26,7 +26,11 @@ fn surveys_for(trial: Trial) -> List<Survey> {
   var surveys = List<Survey>()
   for year in 0..year_count {
     date = Date.of(2000 + year, 6, 1) else panic("a valid date")
-    surveys.push(Survey.restricted(date, coast(trial, edge_count, 300.0 + 5.0 * F64(year))))
+    shoreline = coast(trial, edge_count, 300.0 + 5.0 * F64(year))
+    edges = edge_count / trial.pieces
+    for piece in 0..trial.pieces {
+      surveys.push(Survey.restricted(date, shoreline[piece * edges..(piece + 1) * edges + 1]))
+    }
   }
 
   surveys
@@ -63,5 +67,6 @@ fn main() -> u8 {
     for length in [20_000.0, 1e8] { trials.push(Trial { heading, length }) }
   }
 
+  trials.push(Trial { pieces: 1000 })
   if trials.all(keeps_up) { 0 } else { 1 }
 }
