@@ -1,6 +1,7 @@
 // Casts along one coast in ways that shouldn't take much longer than the usual way, since they
 // measure the same crossings. Times are compared with each other, so the machine doesn't matter.
 
+import random
 import time { Date }
 import transects { Point, Settings, Survey, cast }
 
@@ -10,7 +11,7 @@ const year_count = 10
 const slowest_ratio = 4
 
 // The heading is in degrees from east. A diagonal coast is the worst case for bounding boxes.
-data Trial { heading: F64 = 45.0, length: F64 = 500.0, pieces: Int = 1 }
+data Trial { heading: F64 = 45.0, length: F64 = 500.0, pieces: Int = 1, is_shuffled: Bool = false }
 
 fn coast(trial: Trial, edges: Int, inland: F64) -> List<Point> {
   ahead = Point { x: trial.heading.to_radians().cos(), y: trial.heading.to_radians().sin() }
@@ -33,6 +34,8 @@ fn surveys_for(trial: Trial) -> List<Survey> {
     }
   }
 
+  var rng = random.new(1)
+  if trial.is_shuffled { rng.shuffle(edit surveys) }
   surveys
 }
 
@@ -65,6 +68,7 @@ fn main() -> u8 {
   var trials = List<Trial>()
   for heading in [0.0, 45.0, 120.0, 250.0] {
     for length in [20_000.0, 1e8] { trials.push(Trial { heading, length }) }
+    trials.push(Trial { heading, length: 1e8, pieces: 1000, is_shuffled: true })
   }
 
   trials.push(Trial { pieces: 1000 })
