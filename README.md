@@ -76,10 +76,10 @@ Two transects conflict if they'd cross before the farthest shoreline of either. 
 - Finding the point and the heading at a distance along the baseline is only tested, so the tolerance is proved of the distances and tested of the origins. The spacing proof supposes a smoothed baseline of at most 200,000 km, and that smoothing never lengthens a line is only tested.
 - Nothing proves that a call finishes or doesn't panic. The number of transects has no cap, so a fine spacing on a long baseline can use up the memory.
 
-**Enforced by the compiler:** a restricted survey keeps its points inside a sealed function that gives distances. No code, even a new method in this package, can read, print, trace or encode them, short of changing what the seal holds. A `SurveyError` holds no data. test/restricted_points.sh tries the ways in from another program. None of this stops points from being worked out from distances.
+**Enforced by the compiler:** a restricted survey keeps its points inside a sealed function that gives distances. The seal also holds its extent, rounded out to 100 m squares, which is used to skip faraway surveys and is never returned. No code, even a new method in this package, can read, print, trace or encode them, short of changing what the seal holds. A `SurveyError` holds no data. test/restricted_points.sh tries the ways in from another program. None of this stops points from being worked out from distances.
 
 **Checked at run time:** the ranges of the settings and the baseline, and that each transect's origin, direction and length are finite.
 
 **Only tested,** by examples, against separately written geometry on generated coasts, and against a plain model of trimming: the smoothing; that origins lie on the smoothed baseline, at right angles; that no crossing is listed twice; the far end of a shoreline that runs along a transect; the order of crossings with one date; that the conflict which is named is the first; the wording of messages; and that a valid baseline and settings are accepted.
 
-test/long_coast.stet casts 114,000 transects against two million surveyed points, in about 3 seconds and 500 MB.
+test/long_coast.stet casts 115,000 transects against two million surveyed points, in about 2 seconds and 550 MB. It takes about as long with any `length`, or with the shorelines in thousands of pieces, which test/costly_inputs.stet checks on a shorter coast.

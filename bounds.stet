@@ -5,6 +5,9 @@ import ./geometry { Point, touching }
 // A box is a little larger than what it holds, so that it covers whatever only touches that.
 const margin = 4.0 * touching
 
+// An area is made of squares this many metres wide, so it says only roughly where things are.
+pub const square_size = 100.0
+
 pub data Bounds { west: F64, south: F64, east: F64, north: F64 }
   where west <= east and south <= north
 
@@ -23,6 +26,22 @@ pub fn Bounds.around(a: Point, b: Point) -> Bounds {
 
 pub fn Bounds.overlaps(self, other: Bounds) -> Bool {
   @west <= other.east and other.west <= @east and @south <= other.north and other.south <= @north
+}
+
+// The squares that the box is in, and a metre more, so that rounding can't leave any of it out.
+pub fn Bounds.area(self) -> Bounds {
+  claim if @is_near_map() { result.covers(self) }
+
+  Bounds {
+    west: (@west / square_size).floor() * square_size - 1.0,
+    south: (@south / square_size).floor() * square_size - 1.0,
+    east: (@east / square_size).ceil() * square_size + 1.0,
+    north: (@north / square_size).ceil() * square_size + 1.0,
+  }
+}
+
+pub spec fn Bounds.is_near_map(self) -> Bool {
+  -2e8 <= @west and @east <= 2e8 and -2e8 <= @south and @north <= 2e8
 }
 
 pub spec fn Bounds.covers(self, other: Bounds) -> Bool {

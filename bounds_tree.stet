@@ -43,6 +43,10 @@ pub fn BoundsTree.new(take boxes: List<Bounds>) -> BoundsTree {
 
 // The positions of the boxes that the segment passes through, in order.
 pub fn BoundsTree.along(self, segment: Segment) -> List<Size> {
+  claim every index in result {
+    index < @boxes.size and segment.passes_through(@boxes[index])
+  }
+
   claim every index, box in @boxes {
     if segment.passes_through(box) { result.has(index) }
   }

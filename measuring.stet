@@ -6,6 +6,7 @@ import time { Date }
 import ./geometry { Point, touching }
 import ./segment { Segment, is_drawable }
 import ./survey { Survey }
+import ./survey_index { SurveyIndex }
 
 pub data Crossing {
   // The survey's position in the list that was given to `cast`.
@@ -29,12 +30,13 @@ pub data Transect {
   crossings: List<Crossing>,
 } where is_drawable(origin, direction, length)
 
-pub fn measure(number: Size, segment: Segment, surveys: [Survey]) -> Transect {
+pub fn measure(number: Size, segment: Segment, index: SurveyIndex) -> Transect {
   claim result.number == number and result.is_well_formed()
-  claim identical(result.segment(), segment) and lists_distances(result.crossings, segment, surveys)
+  claim identical(result.segment(), segment)
+    and lists_distances(result.crossings, segment, index.surveys)
 
   Segment { origin, direction, length } = segment
-  Transect { number, origin, direction, length, crossings: crossings_along(segment, surveys) }
+  Transect { number, origin, direction, length, crossings: crossings_along(segment, index) }
 }
 
 // The distance to the farthest shoreline that it crosses, if it crosses any.
@@ -79,17 +81,22 @@ internal fn Transect.core_before(self, limit: F64) -> Transect? {
 
 // The sort is stable, so crossings with the same date stay in order of survey, and then of
 // distance.
-fn crossings_along(segment: Segment, surveys: [Survey]) -> List<Crossing> {
+fn crossings_along(segment: Segment, index: SurveyIndex) -> List<Crossing> {
   claim is_in_date_order(result)
   claim every crossing in result { 0.0 <= crossing.distance <= segment.length }
-  claim lists_distances(result, segment, surveys)
+  claim lists_distances(result, segment, index.surveys)
 
   var crossings = List<Crossing>()
-  for index, surveyed in surveys {
-    invariant lists_distances(crossings, segment, surveys[..index])
+  nearby = index.along(segment)
+  for done, position in nearby {
+    invariant every crossing in crossings { is_a_distance(crossing, segment, index.surveys) }
+    invariant every earlier in nearby[..done] {
+      is_listed(earlier, crossings, segment, index.surveys)
+    }
 
+    surveyed = index.surveys[position]
     for distance in surveyed.distances_along(segment) {
-      crossings.push(Crossing { survey: index, date: surveyed.date, distance })
+      crossings.push(Crossing { survey: position, date: surveyed.date, distance })
     }
   }
 

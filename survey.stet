@@ -1,4 +1,5 @@
-// Surveyed shorelines. All that a restricted one lets out is distances along a segment.
+// Surveyed shorelines. All that a restricted one lets out is distances along a segment, and the
+// rough area in which to look for them.
 
 part proofs/survey
 
@@ -6,23 +7,25 @@ import time { Date }
 import ./bounds { Bounds }
 import ./bounds_tree { BoundsTree }
 import ./geometry { Point, largest_distance, touching }
-import ./segment { Segment, Stretch, passes_what_it_touches }
+import ./segment { Segment, Stretch, passes_what_covers, passes_what_it_touches }
 
 // What's sealed can't be printed, traced, compared, encoded or passed to a port.
 sealed Restricted
 
 // The boxes are made from the points, so they're hidden along with them.
-type Shoreline { points: List<Point>, edges: BoundsTree } where points.size >= 2
+type Shoreline { points: List<Point>, edges: BoundsTree, area: Bounds } where points.size >= 2
   claim is_shoreline(@points) and @edges.boxes.size == @points.size - 1
   claim every edge, box in @edges.boxes {
-    identical(box, Bounds.around(@points[edge], @points[edge + 1]))
+    identical(box, Bounds.around(@points[edge], @points[edge + 1])) and @area.covers(box)
   }
 
 // A shoreline that can only be measured. No code can read a stored function's arguments, so even
 // revealing the seal doesn't reach the points.
-type Gauge { distances_along: fn(Segment) -> List<F64> }
+type Gauge { distances_along: fn(Segment) -> List<F64>, area: Bounds }
   claim every segment: Segment {
-    every distance in @distances_along(segment) { 0.0 <= distance <= segment.length }
+    every distance in @distances_along(segment) {
+      0.0 <= distance <= segment.length and segment.passes_through(@area)
+    }
   }
 
 // A seal can't be copied, so it's in a Frozen, which lets callers copy a Survey like any value.
@@ -67,7 +70,8 @@ pub fn Survey.restricted(date: Date, points: [Point]) -> Survey fails SurveyErro
     }
   }
 
-  gauge = Gauge { distances_along: Shoreline.distances_along(Shoreline.through(points), _) }
+  shoreline = Shoreline.through(points)
+  gauge = Gauge { area: shoreline.area, distances_along: Shoreline.distances_along(shoreline, _) }
   Survey { date, access: :restricted(Frozen.of(Restricted(gauge))) }
 }
 
@@ -83,9 +87,18 @@ pub fn Survey.points(self) -> List<Point>? {
   }
 }
 
+// The whole squares of the map that the shoreline lies within.
+internal fn Survey.area(self) -> Bounds {
+  match @access {
+    :open(shoreline) => shoreline.area
+    :restricted(hidden) => (reveal hidden.value).area
+  }
+}
+
 // The distances at which the shoreline meets the segment, nearest first.
 internal fn Survey.distances_along(self, segment: Segment) -> List<F64> {
   claim every distance in result { 0.0 <= distance <= segment.length }
+  claim result.is_empty() or segment.passes_through(@area())
   claim if @points() is some(points) { are_meetings(result, segment, points) }
 
   match @access {
@@ -95,15 +108,26 @@ internal fn Survey.distances_along(self, segment: Segment) -> List<F64> {
 }
 
 fn Shoreline.through(points: [Point]) -> Shoreline {
+  claim fails == not is_shoreline(points)
+  claim if succeeds { identical(result.points, points) }
+
   if points.size < 2 { fail SurveyError.too_few_points }
   if not points.all(point => point.is_on_map()) { fail SurveyError.point_off_map }
 
   edges = List.filled_by(points.size - 1, edge => Bounds.around(points[edge], points[edge + 1]))
-  Shoreline { points: copy points, edges: BoundsTree.new(edges) }
+  var area = edges[0].area()
+  for done, edge in edges {
+    invariant every earlier in edges[..done] { area.covers(earlier) }
+
+    area = area.union(edge.area())
+  }
+
+  Shoreline { points: copy points, edges: BoundsTree.new(edges), area }
 }
 
 fn Shoreline.distances_along(self, segment: Segment) -> List<F64> {
   claim every distance in result { 0.0 <= distance <= segment.length }
+  claim result.is_empty() or segment.passes_through(@area)
   claim are_meetings(result, segment, @points)
 
   contacts = @contacts(segment)
@@ -122,6 +146,7 @@ fn Shoreline.distances_along(self, segment: Segment) -> List<F64> {
 }
 
 fn Shoreline.contacts(self, segment: Segment) -> List<Stretch> {
+  claim result.is_empty() or segment.passes_through(@area)
   claim are_contacts(result, segment, @points)
 
   var contacts = List<Stretch>()
@@ -134,7 +159,12 @@ fn Shoreline.contacts(self, segment: Segment) -> List<Stretch> {
     passes_what_it_touches(segment, @points[edge], @points[edge + 1])
   }
 
+  prove every edge in nearby { segment.passes_through(@area) } by {
+    passes_what_covers(segment, @edges.boxes[edge], @area)
+  }
+
   for done, edge in nearby {
+    invariant contacts.is_empty() or segment.passes_through(@area)
     invariant every contact in contacts { is_contact(contact, segment, @points) }
     invariant every other in nearby[..done] { is_found(other, contacts, segment, @points) }
 

@@ -84,6 +84,14 @@ test "only an open survey gives its points back" {
   expect Survey.restricted(new_year(2020), points).points() is none
 }
 
+test "a restricted survey's area gives away no more than its squares" (sketch: Sketch) {
+  points = sketched(sketch).map(place => point(250.0, -350.0) + place * 0.8)
+  if points.size < 2 { return }
+
+  expect Survey.restricted(new_year(2020), points).area()
+    == Bounds { west: 199.0, south: -401.0, east: 301.0, north: -299.0 }
+}
+
 test "a bad survey is refused, in words that don't depend on its points" {
   bad = point(777.0, each(F64.nan(), F64.infinity(), -1.1e8))
   expect Survey.open(new_year(2020), [point(1.0, 2.0), bad]) fails :point_off_map

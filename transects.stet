@@ -11,6 +11,7 @@ import ./polyline { Polyline, Position }
 import ./segment { Segment }
 import ./smoothing { smooth }
 import ./survey
+import ./survey_index { SurveyIndex }
 import ./untangling {
   are_as_cast, are_called_for, are_untangled, is_true_report, respect_priority, untangle,
 }
@@ -123,9 +124,10 @@ fn cast_in_full(baseline: Polyline, surveys: [Survey], settings: Settings) -> Li
       and lists_distances(transect.crossings, transect.segment(), surveys)
   }
 
+  index = SurveyIndex.new(surveys)
   var measured = List<Transect>()
   for number, segment in lay_out(baseline, settings) {
-    measured.push(measure(number, segment, surveys))
+    measured.push(measure(number, segment, index))
   }
 
   measured

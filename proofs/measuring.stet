@@ -1,7 +1,8 @@
-// The crossings that are short of a limit are just those up to the farthest of them.
+// How crossings are listed, and which of them remain after a cut.
 
 part of measuring
 
+// The crossings that are short of a limit are just those up to the farthest of them.
 proof fn cut_at_farthest(whole: Transect, cut: Transect, limit: F64) {
   require identical(
     cut.crossings,
@@ -28,4 +29,23 @@ proof fn cut_at_farthest(whole: Transect, cut: Transect, limit: F64) {
 
 proof fn touching_keeps_order(near: F64, far: F64) {
   claim if near <= far { near + touching <= far + touching }
+}
+
+spec fn is_a_distance(crossing: Crossing, segment: Segment, surveys: [Survey]) -> Bool {
+  crossing.survey < surveys.size
+    and crossing.date == surveys[crossing.survey].date
+    and any distance in surveys[crossing.survey].distances_along(segment) {
+      distance == crossing.distance
+    }
+}
+
+spec fn is_listed(
+  survey: Size,
+  crossings: [Crossing],
+  segment: Segment,
+  surveys: [Survey],
+) -> Bool {
+  survey < surveys.size and every distance in surveys[survey].distances_along(segment) {
+    any crossing in crossings { crossing.survey == survey and crossing.distance == distance }
+  }
 }
