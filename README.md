@@ -61,7 +61,7 @@ Two transects conflict if they'd cross before the farthest shoreline of either. 
 - Each transect's crossings are in order of date.
 - Each transect either comes back just as it was cast, or has exactly one adjustment, whose origin, action, new length and count of lost crossings are right. A trimmed one ends at a shoreline, and keeps every crossing up to there. Both lists are in order along the baseline.
 - The neighbour that an adjustment names is returned, and is met at the stated distance, before its own farthest shoreline. No crossing that's more than a micrometre short of there is lost.
-- A transect only loses a crossing if one that has priority is in its way.
+- A transect only loses a crossing if one that has priority is in its way by then, to within a micrometre.
 - Before trimming, each crossing is a place where the transect meets an edge of that survey, and has the survey's date. Each edge that it meets has a crossing, unless it just carries on from a nearer meeting.
 - Transects are cast at the given length, toward the given side, at distances along the smoothed baseline that are a spacing apart to within `spacing_tolerance`, until there's no room for another. On a ring, they stop at least half a spacing short of the first.
 - Whether a call is refused, and why, doesn't depend on the surveys.

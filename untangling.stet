@@ -284,14 +284,18 @@ pub spec fn Conflict.is_between(self, whole: Transect, neighbour: Transect) -> B
     and whole.segment().distance_to(core.segment()) == some(@distance)
 }
 
-// No crossing is removed that's more than a micrometre short of the conflict.
 pub spec fn Adjustment.spares_the_rest(self, whole: Transect) -> Bool {
+  @spares_before(@reason.distance, whole)
+}
+
+// No crossing is removed that's more than a micrometre short of the limit.
+pub spec fn Adjustment.spares_before(self, limit: F64, whole: Transect) -> Bool {
   every crossing in whole.crossings {
-    if crossing.distance + 1e-6 < @reason.distance { not @removes(crossing) }
+    if crossing.distance + 1e-6 < limit { not @removes(crossing) }
   }
 }
 
-// A transect only loses a crossing if one with priority over it is in its way.
+// A transect only loses the crossings from where one with priority over it is in its way.
 pub spec fn respect_priority(
   cast: [Transect],
   kept: [Transect],
@@ -303,7 +307,8 @@ pub spec fn respect_priority(
         and neighbour.number < cast.size
         and has_priority(cast[neighbour.number], cast[adjustment.transect])
         and neighbour.core() is some(core)
-        and cast[adjustment.transect].segment().distance_to(core.segment()) is not none
+        and cast[adjustment.transect].segment().distance_to(core.segment()) is some(distance)
+        and adjustment.spares_before(distance, cast[adjustment.transect])
     }
   }
 }
