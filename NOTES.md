@@ -4,6 +4,9 @@
 - **Are distances alone private enough?** An origin, a direction and a distance give a point on the shoreline, which is a surveyed point if the transect happens to pass through one. So results at a fine spacing trace a restricted shoreline closely, and a program that holds the `Survey` can choose baselines that find its points. The spec allows distances, so they aren't blurred. Check that the landowners' agreements allow them too.
 - **When two transects would cross, do both have to give way?** Here only one does, since that's enough to keep them apart and loses fewer measurements.
 - **Is a crossing beyond both transects' farthest shorelines allowed?** Here it is, and both keep their full length. Each transect is judged by its own farthest shoreline, as returned.
+- **Should a baseline that's smoothed onto land be refused?** Here it isn't, and nothing says that it happened. A ring 30 m off an island of 120 m radius, at a spacing of 100 m and the default smoothing, ends up 11 m inland. Its transects then miss the shore, or measure the far side. Refusing would also rule out a baseline that's meant to cross an old shoreline.
+- **Should the number of transects be capped?** Here it isn't, since the spec gives no limit. A spacing of 0.05 on 500 km, which is 50 m given in kilometres by mistake, makes ten million and takes at least 2.5 GB. The smallest spacing on the longest baseline would use up any machine's memory.
+- **Are the ranges too wide at their corner?** At a spacing of 0.01 m and 90,000 km from 0, rounding turns neighbours enough that half of them are dropped before a shore 1 km away. At 0.1 m, or at UTM's coordinates, none are. The alternative is to refuse such a spacing that far out.
 - **What should the last gap on a ring be?** A ring is seldom a whole number of spacings long, so one gap can't be the spacing. Here it's as near as it can be. The alternatives are never to let it be shorter than a spacing, or to stretch every gap a little.
 - **Which side is the shore on, and how much smoothing is wanted?** The spec gives neither. The caller has to name the side, since a wrong guess would measure the wrong coast. The smoothing distance is four spacings unless the caller gives one.
 

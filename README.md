@@ -42,7 +42,7 @@ Coordinates are metres on a flat map, such as UTM, with x to the east and y to t
 | `spacing` | The distance between origins along the smoothed baseline, to within `spacing_tolerance`, which is 1 mm. If the baseline ends where it began, the gap from the last origin to the first is from a half to one and a half spacings. |
 | `length` | How far each transect runs, unless it's trimmed. |
 | `shore` | `:left` or `:right`, as you follow the baseline from its first point. |
-| `smoothing` | The length of baseline that's averaged for each place on it. The default is four spacings. More evens out a shakier hand, but cuts corners more. |
+| `smoothing` | The length of baseline that's averaged for each place on it. The default is four spacings. More evens out a shakier hand, but cuts corners more. Nothing checks that the result is still offshore, so look at `smoothed_baseline` round headlands and small islands. |
 
 These distances and the baseline's length must be from 0.01 m to 100,000 km, and coordinates within 100,000 km of 0, so that floats can keep the tolerance. Otherwise the call fails with a `CastError` or a `SurveyError`.
 
@@ -74,12 +74,14 @@ Two transects conflict if they'd cross before the farthest shoreline of either. 
 **Where the proofs stop:**
 - "Crosses" and "meets" mean that the package's own functions find that two segments touch and that their bounding boxes overlap. Two transects cross if each is found to touch the other. That those functions agree with true geometry is only tested.
 - Finding the point and the heading at a distance along the baseline is only tested, so the tolerance is proved of the distances and tested of the origins. The spacing proof supposes a smoothed baseline of at most 200,000 km, and that smoothing never lengthens a line is only tested.
-- Nothing proves that a call finishes or doesn't panic. The number of transects has no cap, so a fine spacing on a long baseline can use up the memory.
+- Nothing proves that a call finishes or doesn't panic. The number of transects has no cap, so a fine spacing on a long baseline can use up the memory. Ten million take at least 2.5 GB.
 
-**Enforced by the compiler:** a restricted survey keeps its points inside a sealed function that gives distances. The seal also holds its extent, rounded out to 100 m squares, which is used to skip faraway surveys and is never returned. No code, even a new method in this package, can read, print, trace or encode them, short of changing what the seal holds. A `SurveyError` holds no data. test/restricted_points.sh tries the ways in from another program. None of this stops points from being worked out from distances.
+**Enforced by the compiler:** a restricted survey keeps its points inside a sealed function that gives distances. The seal also holds its extent, rounded out to 100 m squares, which is used to skip faraway surveys and is never returned. Code that's given a `Survey`, even a new method in this package, can't read, print, trace or encode its points. test/restricted_points.sh tries the ways in from another program. A `SurveyError` holds no data.
+
+The code that seals and measures a shoreline does see its points. It can't log or send them, but only review keeps them out of a panic's message there. And none of this stops points from being worked out from distances.
 
 **Checked at run time:** the ranges of the settings and the baseline, and that each transect's origin, direction and length are finite.
 
-**Only tested,** by examples, against separately written geometry on generated coasts, and against a plain model of trimming: the smoothing; that origins lie on the smoothed baseline, at right angles; that no crossing is listed twice; the far end of a shoreline that runs along a transect; the order of crossings with one date; that the conflict which is named is the first; the wording of messages; and that a valid baseline and settings are accepted.
+**Only tested,** by examples, against separately written geometry on generated coasts, and against a plain model of trimming: the smoothing; that origins lie on the smoothed baseline, at right angles, and turn evenly round a bend; that no crossing is listed twice; the far end of a shoreline that runs along a transect; the order of crossings with one date; that the conflict which is named is the first; the wording of messages; and that a valid baseline and settings are accepted.
 
 test/long_coast.stet casts 115,000 transects against two million surveyed points, in about 2 seconds and 550 MB. It takes about as long with any `length`, or with the shorelines in thousands of pieces, which test/costly_inputs.stet checks on a shorter coast.

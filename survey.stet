@@ -55,8 +55,8 @@ pub fn Survey.open(date: Date, points: [Point]) -> Survey fails SurveyError {
   Survey { date, access: :open(Shoreline.through(points)) }
 }
 
-// A survey whose points can't be read back.
-pub fn Survey.restricted(date: Date, points: [Point]) -> Survey fails SurveyError {
+// A survey whose points can't be read back. It uses no ports, so it can't log or send them either.
+pub fn Survey.restricted(date: Date, points: [Point]) -> Survey fails SurveyError uses nothing {
   claim fails == not is_shoreline(points)
   claim if succeeds { result.date == date and result.is_restricted() }
 
