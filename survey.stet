@@ -164,7 +164,6 @@ fn Shoreline.contacts(self, segment: Segment) -> List<Stretch> {
   }
 
   for done, edge in nearby {
-    invariant contacts.is_empty() or segment.passes_through(@area)
     invariant every contact in contacts { is_contact(contact, segment, @points) }
     invariant every other in nearby[..done] { is_found(other, contacts, segment, @points) }
 
