@@ -41,12 +41,14 @@ Coordinates are metres on a flat map, such as UTM, with x to the east and y to t
 |-|-|
 | `spacing` | The distance between origins along the smoothed baseline, to within `spacing_tolerance`, which is 1 mm. If the baseline ends where it began, the gap from the last origin to the first is from a half to one and a half spacings. |
 | `length` | How far each transect runs, unless it's trimmed. |
-| `shore` | `:left` or `:right`, as you follow the baseline from its first point. |
+| `shore` | `:left` or `:right`, as you follow the baseline from its first point. It has no default. |
 | `smoothing` | The length of baseline that's averaged for each place on it. The default is four spacings. More evens out a shakier hand, but cuts corners more. Nothing checks that the result is still offshore, so look at `smoothed_baseline` round headlands and small islands. |
 
-These distances and the baseline's length must be from 0.01 m to 100,000 km, and coordinates within 100,000 km of 0, so that floats can keep the tolerance. Otherwise the call fails with a `CastError` or a `SurveyError`.
+At a fine spacing, set more smoothing than the default. On a straight beach drawn every 50 m with 4 m of shake, a 5 m spacing lost a fifth of its transects at the default, and none with 100 m of smoothing.
 
-A `Survey` is one unbroken line, so give a shoreline with gaps as several surveys with the same date. `points()` gives back an open survey's points, and none for a restricted one. Distances at a fine spacing still outline a restricted shoreline, so check that its agreement lets you share them.
+These distances and the baseline's length must be from 0.01 m to 100,000 km, and coordinates within 100,000 km of 0, so that floats can keep the tolerance. Otherwise the call fails with a `CastError` or a `SurveyError`. A spacing of a centimetre, far beyond UTM's coordinates, can lose transects to rounding.
+
+A `Survey` is one unbroken line, so give a shoreline with gaps as several surveys with the same date. `points()` gives back an open survey's points, and none for a restricted one. Distances aren't blurred, and at a fine spacing they still outline a restricted shoreline, so check that its agreement lets you share them.
 
 ## What comes out
 - `smoothed_baseline` is the line that the origins lie on.
