@@ -48,6 +48,8 @@ At a fine spacing, set more smoothing than the default. On a straight beach draw
 
 These distances and the baseline's length must be from 0.01 m to 100,000 km, and coordinates within 100,000 km of 0, so that floats can keep the tolerance. Otherwise the call fails with a `CastError` or a `SurveyError`. A spacing of a centimetre, far beyond UTM's coordinates, can lose transects to rounding.
 
+A baseline that's more than a million spacings long, as you drew it, is refused at once with `:too_many_spacings`. So a call returns at most 1,000,001 transects.
+
 A `Survey` is one unbroken line, so give a shoreline with gaps as several surveys with the same date. `points()` gives back an open survey's points, and none for a restricted one. Distances aren't blurred, and at a fine spacing they still outline a restricted shoreline, so check that its agreement lets you share them.
 
 ## What comes out
@@ -76,7 +78,7 @@ Two transects conflict if they'd cross before the farthest shoreline of either. 
 **Where the proofs stop:**
 - "Crosses" and "meets" mean that the package's own functions find that two segments touch and that their bounding boxes overlap. Two transects cross if each is found to touch the other. That those functions agree with true geometry is only tested.
 - Finding the point and the heading at a distance along the baseline is only tested, so the tolerance is proved of the distances and tested of the origins. The spacing proof supposes a smoothed baseline of at most 200,000 km, and that smoothing never lengthens a line is only tested.
-- Nothing proves that a call finishes or doesn't panic. The number of transects has no cap, so a fine spacing on a long baseline can use up the memory. Ten million take at least 2.5 GB.
+- Nothing proves that a call finishes or doesn't panic.
 
 **Enforced by the compiler:** a restricted survey keeps its points inside a sealed function that gives distances. The seal also holds its extent, rounded out to 100 m squares, which is used to skip faraway surveys and is never returned. Code that's given a `Survey`, even a new method in this package, can't read, print, trace or encode its points. test/restricted_points.sh tries the ways in from another program. A `SurveyError` holds no data.
 

@@ -32,6 +32,10 @@ pub const spacing_tolerance = 0.001
 // Below this, the tolerance would be a large part of the distance.
 const smallest_distance = 0.01
 
+// A baseline may be this many spacings long. More is likely to be a slip of units, and could use up
+// the memory.
+const most_spacings = 1_000_000
+
 // A bend is drawn as straight edges, and two transects turn toward each other by all the corners
 // between them. With this many edges between, that's within a sixteenth of the bend's true turn.
 const edges_per_spacing = 16.0
@@ -61,7 +65,11 @@ pub data Casting {
 
 pub type Distance = spacing | length | smoothing | baseline_length
 
-pub type CastError = out_of_range(Distance) | baseline_point_off_map(Size) | baseline_smoothed_away
+pub type CastError =
+  | out_of_range(Distance)
+  | baseline_point_off_map(Size)
+  | baseline_smoothed_away
+  | too_many_spacings
 
 CastError is Shown {
   fn text(self) -> Text {
@@ -73,6 +81,10 @@ CastError is Shown {
       :baseline_point_off_map(index) =>
         "baseline point {index} must have coordinates within {largest_distance} metres of 0"
       :baseline_smoothed_away => "the smoothing is so long that the baseline shrinks to a point"
+      :too_many_spacings => {
+        limit = most_spacings.with_commas()
+        "the baseline must be at most {limit} spacings long, and the spacing is in metres"
+      }
     }
   }
 }
@@ -109,8 +121,14 @@ fn smoothed_baseline(baseline: [Point], settings: Settings) -> Polyline {
   check_range(:length, settings.length)
   if settings.smoothing is some(smoothing) { check_range(:smoothing, smoothing) }
 
+  // One that's just at the limit is accepted, however that rounds.
+  drawn = checked_baseline(baseline)
+  if drawn.length() > F64(most_spacings) * settings.spacing + touching {
+    fail CastError.too_many_spacings
+  }
+
   window = settings.smoothing else (4.0 * settings.spacing)
-  smooth(checked_baseline(baseline), window, settings.spacing / edges_per_spacing)
+  smooth(drawn, window, settings.spacing / edges_per_spacing)
     else fail CastError.baseline_smoothed_away
 }
 

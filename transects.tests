@@ -164,7 +164,41 @@ test "a baseline that can't be used is refused" {
   expect cast(line([(0.0, 0.0), (9.0, 0.0), (0.0, 0.0)]), [], usual) fails :baseline_smoothed_away
 }
 
+const long_baseline = line([(0.0, 0.0), (500_000.0, 0.0)])
+
+test "a baseline that's over a million spacings long is refused" {
+  spacing = each(0.01, 0.05, 0.499, 0.499_999_999)
+  expect cast(long_baseline, [], Settings { ..usual, spacing }) fails :too_many_spacings
+}
+
+test "the limit goes by the drawn baseline, however much smoothing would shorten it" {
+  hairpin = line([(0.0, 0.0), (250_000.0, 0.0), (0.0, each(0.0, 10.0))])
+  settings = Settings { ..usual, spacing: 0.499, smoothing: 1e8 }
+  expect cast(hairpin, [], settings) fails :too_many_spacings
+}
+
+test "rounding doesn't refuse a baseline of exactly a million spacings" {
+  for millimetres in 10..2000 {
+    baseline = line([(0.1, 0.0), (F64(millimetres) * 1000.0 + 0.1, 0.0)])
+    settings = Settings { ..usual, spacing: F64(millimetres) / 1000.0 }
+    expect smoothed_baseline(baseline, settings) succeeds
+  }
+}
+
+test "what's out of range is reported ahead of too many spacings" {
+  fine = Settings { ..usual, spacing: 0.05 }
+  expect cast(long_baseline, [], Settings { ..fine, spacing: 0.005 }) fails :out_of_range(:spacing)
+  expect cast(long_baseline, [], Settings { ..fine, length: 0.0 }) fails :out_of_range(:length)
+  expect cast(long_baseline, [], Settings { ..fine, smoothing: 0.0 }) fails :out_of_range(
+    :smoothing
+  )
+  expect cast(long_baseline + [point(2e8, 0.0)], [], fine) fails :baseline_point_off_map(2)
+  expect cast(line([(-1e8, 0.0), (1e8, 0.0)]), [], fine) fails :out_of_range(:baseline_length)
+}
+
 test "a failure says what's allowed" {
+  expect "{CastError.too_many_spacings}"
+    == "the baseline must be at most 1,000,000 spacings long, and the spacing is in metres"
   expect "{CastError.out_of_range(:baseline_length)}"
     == "the baseline length must be from 0.01 to 100000000 metres"
   expect "{CastError.baseline_point_off_map(3)}"
