@@ -28,6 +28,20 @@ pub fn Bounds.overlaps(self, other: Bounds) -> Bool {
   @west <= other.east and other.west <= @east and @south <= other.north and other.south <= @north
 }
 
+// Nothing in the box is nearer to the point than this.
+pub fn Bounds.least_distance(self, point: Point) -> F64 {
+  nearest = Point { x: point.x.clamp(@west, @east), y: point.y.clamp(@south, @north) }
+  (nearest - point).length()
+}
+
+// Nothing in the box is farther from the point than this.
+pub fn Bounds.greatest_distance(self, point: Point) -> F64 {
+  Point {
+    x: max(point.x - @west, @east - point.x),
+    y: max(point.y - @south, @north - point.y),
+  }.length()
+}
+
 // The squares that the box is in, and a metre more, so that rounding can't leave any of it out.
 pub fn Bounds.area(self) -> Bounds {
   claim if @is_near_map() { result.covers(self) }

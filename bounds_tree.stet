@@ -1,6 +1,7 @@
 // A tree of boxes, which finds the few that matter without looking at the rest.
 
 import ./bounds { Bounds }
+import ./geometry { Point, touching }
 import ./segment { Segment, passes_what_covers }
 
 const group_size = 8
@@ -72,4 +73,20 @@ pub fn BoundsTree.along(self, segment: Segment) -> List<Size> {
   }
 
   found
+}
+
+// The positions of the boxes that may hold what's nearest to the point, or is as near to within a
+// micrometre, in order. A box is left out if all of some other box is nearer than that.
+pub fn BoundsTree.around(self, point: Point) -> List<Size> {
+  groups: List<Size> = if @groups is some(above) { above.around(point) } else { [0] }
+  var members = List<Size>(), reach = F64.infinity()
+  for group in groups {
+    for index in group * group_size..min((group + 1) * group_size, @boxes.size) {
+      members.push(index)
+      reach = min(reach, @boxes[index].greatest_distance(point))
+    }
+  }
+
+  members.retain(index => @boxes[index].least_distance(point) <= reach + touching)
+  members
 }
