@@ -24,6 +24,7 @@ fn main() {
   }
 
   for adjustment in casting.adjustments { Console.print("{adjustment}") }
+  for warning in casting.warnings { Console.print("{warning}") }
 }
 ```
 
@@ -42,7 +43,7 @@ Coordinates are metres on a flat map, such as UTM, with x to the east and y to t
 | `spacing` | The distance between origins along the smoothed baseline, to within `spacing_tolerance`, which is 1 mm. If the baseline ends where it began, the gap from the last origin to the first is from a half to one and a half spacings. |
 | `length` | How far each transect runs, unless it's trimmed. |
 | `shore` | `:left` or `:right`, as you follow the baseline from its first point. It has no default. |
-| `smoothing` | The length of baseline that's averaged for each place on it. The default is four spacings. More evens out a shakier hand, but cuts corners more. Nothing checks that the result is still offshore, so look at `smoothed_baseline` round headlands and small islands. |
+| `smoothing` | The length of baseline that's averaged for each place on it. The default is four spacings. More evens out a shakier hand, but cuts corners more. Round a headland or a small island, that can carry the baseline across a shoreline, so read the `warnings`. |
 
 At a fine spacing, set more smoothing than the default. On a straight beach drawn every 50 m with 4 m of shake, a 5 m spacing lost a fifth of its transects at the default, and none with 100 m of smoothing.
 
@@ -56,6 +57,9 @@ A `Survey` is one unbroken line, so give a shoreline with gaps as several survey
 - `smoothed_baseline` is the line that the origins lie on.
 - `transects` each have a `number`, an `origin`, a unit `direction`, a `length` and their `crossings`, oldest first. A crossing has a `date`, a `distance` and the `survey`'s position in your list. A shoreline that's crossed several times, as at a spit, has a crossing for each.
 - `adjustments` has an entry for each transect that was trimmed or dropped, with the neighbour that it would have crossed, where, and how many shoreline crossings it lost.
+- `warnings` has an entry for each returned transect that starts across a shoreline from the baseline that you drew, in order along the baseline. It gives the `transect`'s number, its `origin`, and those `surveys`, each once by its position and date, oldest first. Restricted surveys count like any other.
+
+A transect has a warning if the straight line from its origin to the nearest place on the drawn baseline crosses or touches a shoreline. It's still returned, but may miss that shoreline or measure its far side, so use less smoothing or draw the baseline farther out. An origin within a micrometre of the drawn baseline has no warning. **The rule doesn't notice a baseline that was drawn on land.**
 
 Two transects conflict if they'd cross before the farthest shoreline of either. The one whose farthest shoreline is nearer has priority, but one that's already past its own farthest shoreline always gives way. The one that gives way is trimmed back to its last shoreline before the conflict, or dropped if there's none.
 

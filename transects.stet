@@ -15,6 +15,7 @@ import ./survey_index { SurveyIndex }
 import ./untangling {
   are_as_cast, are_called_for, are_untangled, is_true_report, respect_priority, untangle,
 }
+import ./warning { warnings_for }
 
 pub type Point = geometry.Point
 pub type Survey = survey.Survey
@@ -24,6 +25,8 @@ pub type Crossing = measuring.Crossing
 pub type Adjustment = untangling.Adjustment
 pub type Action = untangling.Action
 pub type Conflict = untangling.Conflict
+pub type Warning = warning.Warning
+pub type CrossedSurvey = warning.CrossedSurvey
 
 // Measured along the smoothed baseline, the gap between one origin and the next is within this of
 // the spacing.
@@ -61,6 +64,10 @@ pub data Casting {
 
   // One for each transect that was trimmed or dropped, in the same order.
   adjustments: List<Adjustment>,
+
+  // One for each returned transect that starts across a shoreline from the baseline as it was
+  // drawn, in the same order.
+  warnings: List<Warning>,
 }
 
 pub type Distance = spacing | length | smoothing | baseline_length
@@ -100,8 +107,8 @@ pub fn cast(baseline: [Point], surveys: [Survey], settings: Settings) -> Casting
 
   // It differs from what was first cast just as its adjustments say, and only where it has to.
   claim if succeeds {
-    smoothed = smoothed_baseline(baseline, settings)
-    whole = cast_in_full(smoothed, surveys, settings)
+    smoothed = baselines(baseline, settings).smoothed
+    whole = cast_in_full(smoothed, SurveyIndex.new(surveys), settings)
     identical(result.smoothed_baseline, smoothed.points)
       and is_true_report(whole, result.transects, result.adjustments)
       and are_called_for(whole, result.transects, result.adjustments)
@@ -109,14 +116,18 @@ pub fn cast(baseline: [Point], surveys: [Survey], settings: Settings) -> Casting
   }
 
   // A refusal doesn't depend on the surveys, so it can't give one away.
-  claim if fails problem { smoothed_baseline(baseline, settings) fails problem }
+  claim if fails problem { baselines(baseline, settings) fails problem }
 
-  smoothed = smoothed_baseline(baseline, settings)
-  (transects, adjustments) = untangle(cast_in_full(smoothed, surveys, settings))
-  Casting { smoothed_baseline: smoothed.points, transects, adjustments }
+  Baselines { drawn, smoothed } = baselines(baseline, settings)
+  index = SurveyIndex.new(surveys)
+  (transects, adjustments) = untangle(cast_in_full(smoothed, index, settings))
+  warnings = warnings_for(transects, drawn, index)
+  Casting { smoothed_baseline: smoothed.points, transects, adjustments, warnings }
 }
 
-fn smoothed_baseline(baseline: [Point], settings: Settings) -> Polyline {
+data Baselines { drawn: Polyline, smoothed: Polyline }
+
+fn baselines(baseline: [Point], settings: Settings) -> Baselines {
   check_range(:spacing, settings.spacing)
   check_range(:length, settings.length)
   if settings.smoothing is some(smoothing) { check_range(:smoothing, smoothing) }
@@ -128,21 +139,21 @@ fn smoothed_baseline(baseline: [Point], settings: Settings) -> Polyline {
   }
 
   window = settings.smoothing else (4.0 * settings.spacing)
-  smooth(drawn, window, settings.spacing / edges_per_spacing)
+  smoothed = smooth(drawn, window, settings.spacing / edges_per_spacing)
     else fail CastError.baseline_smoothed_away
+  Baselines { drawn, smoothed }
 }
 
 // Every transect, before any is trimmed or dropped.
-fn cast_in_full(baseline: Polyline, surveys: [Survey], settings: Settings) -> List<Transect> {
+fn cast_in_full(baseline: Polyline, index: SurveyIndex, settings: Settings) -> List<Transect> {
   proved require smallest_distance <= settings.spacing <= largest_distance
 
   claim are_as_cast(result) and are_spaced(result.size, baseline, settings.spacing)
   claim every transect in result {
     is_placed(transect.number, transect.segment(), baseline, settings)
-      and lists_distances(transect.crossings, transect.segment(), surveys)
+      and lists_distances(transect.crossings, transect.segment(), index.surveys)
   }
 
-  index = SurveyIndex.new(surveys)
   var measured = List<Transect>()
   for number, segment in lay_out(baseline, settings) {
     measured.push(measure(number, segment, index))

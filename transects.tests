@@ -181,7 +181,7 @@ test "rounding doesn't refuse a baseline of exactly a million spacings" {
   for millimetres in 10..2000 {
     baseline = line([(0.1, 0.0), (F64(millimetres) * 1000.0 + 0.1, 0.0)])
     settings = Settings { ..usual, spacing: F64(millimetres) / 1000.0 }
-    expect smoothed_baseline(baseline, settings) succeeds
+    expect baselines(baseline, settings) succeeds
   }
 }
 

@@ -1,4 +1,5 @@
-// Casts transects round a made-up headland. It prints a map as SVG, and logs what was adjusted.
+// Casts transects round a made-up headland. It prints a map as SVG, and logs what was adjusted or
+// warned of.
 
 import markup
 import time { Date }
@@ -25,6 +26,7 @@ fn main() {
 
   casting = cast(baseline, surveys, Settings { spacing: 25.0, length: 240.0, shore: :left })
   for adjustment in casting.adjustments { Log.line("{adjustment}") }
+  for warning in casting.warnings { Log.line("{warning}") }
   Console.print(draw(baseline, surveys, casting).text())
 }
 
