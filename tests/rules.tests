@@ -3,7 +3,7 @@
 
 import math { tau }
 import random
-import transects { Casting, Point, Settings, Survey, Transect, cast }
+import transects { Casting, CrossedSurvey, Point, Settings, Survey, Transect, Warning, cast }
 import ../helpers { Sketch, distance_to_line, line, new_year, point, sketched }
 
 fn place_on(transect: Transect, distance: F64) -> Point {
@@ -130,6 +130,59 @@ fn expect_nothing_wasted(casting: Casting, uncut: [Transect], shorelines: [List<
   }
 }
 
+// A later place only wins if it's nearer by over a micrometre, or the line comes on nearer from the
+// best place so far.
+fn nearest_place(origin: Point, baseline: [Point]) -> Point {
+  var best = baseline[0]
+  for i in 1..baseline.size {
+    span = baseline[i] - baseline[i - 1]
+    if span.length() == 0.0 { continue }
+    heading = span / span.length()
+    place =
+      baseline[i - 1] + heading * heading.dot(origin - baseline[i - 1]).clamp(0.0, span.length())
+    gain = (best - origin).length() - (place - origin).length()
+    if gain > 1e-6 or (best - baseline[i - 1]).length() < 1e-7 { best = place }
+  }
+
+  best
+}
+
+// How near the straight line from a to b comes to the shoreline.
+fn clearance(a: Point, b: Point, shoreline: [Point]) -> F64 {
+  var least = min(distance_to_line(a, shoreline), distance_to_line(b, shoreline))
+  for place in shoreline { least = min(least, distance_to_line(place, [a, b])) }
+  for i in 1..shoreline.size {
+    if intersection(a, b, shoreline[i - 1], shoreline[i]) is not none { return 0.0 }
+  }
+
+  least
+}
+
+fn expect_warned(
+  casting: Casting,
+  baseline: [Point],
+  shorelines: [List<Point>],
+  surveys: [Survey],
+) {
+  var expected = List<Warning>()
+  for transect in casting.transects {
+    place = nearest_place(transect.origin, baseline)
+    if (place - transect.origin).length() <= 1e-6 { continue }
+
+    var crossed = List<CrossedSurvey>()
+    for survey, shoreline in shorelines {
+      if clearance(transect.origin, place, shoreline) > 1e-6 { continue }
+      crossed.push(CrossedSurvey { survey, date: surveys[survey].date })
+    }
+
+    if crossed.is_empty() { continue }
+    crossed.sort_by(it => (it.date, it.survey))
+    expected.push(Warning { transect: transect.number, origin: transect.origin, surveys: crossed })
+  }
+
+  expect casting.warnings == expected
+}
+
 fn checked_cast(baseline: [Point], shorelines: [List<Point>], settings: Settings) -> Casting {
   var surveys = List<Survey>(), open_surveys = List<Survey>()
   for index, shoreline in shorelines {
@@ -141,6 +194,7 @@ fn checked_cast(baseline: [Point], shorelines: [List<Point>], settings: Settings
   casting = cast(baseline, surveys, settings)
   expect casting == cast(baseline, open_surveys, settings)
   expect_apart(casting.transects)
+  expect_warned(casting, baseline, shorelines, surveys)
   for transect in casting.transects {
     expect_true_crossings(transect, transect.length < settings.length, shorelines, surveys)
   }
@@ -189,6 +243,16 @@ test "the rules hold on a winding coast, anywhere on the map" (seed: u64) {
   casting =
     checked_cast(baseline, shorelines, Settings { spacing: 20.0, length: 300.0, shore: :left })
   expect casting.adjustments.any(adjustment => adjustment.action is :trimmed(_))
+}
+
+test "the rules hold when smoothing carries the baseline ashore, anywhere on the map" (seed: u64) {
+  var rng = random.new(seed)
+  corner = each(point(0.0, 0.0), point(-9.9e7, 9.9e7))
+  baseline = winding_line(edit rng, corner, 0.0)
+  shorelines = [80.0, 30.0, 120.0, 50.0].map(north => winding_line(edit rng, corner, north))
+  settings = Settings { spacing: 30.0, length: 200.0, shore: :left, smoothing: 700.0 }
+  casting = checked_cast(baseline, shorelines, settings)
+  expect 0 < casting.warnings.size < casting.transects.size
 }
 
 test "the rules hold when every transect aims at the middle of an island" {
