@@ -72,6 +72,7 @@ Two transects conflict if they'd cross before the farthest shoreline of either. 
 - A transect only loses a crossing if one that has priority is in its way by then, to within a micrometre.
 - Before trimming, each crossing is a place where the transect meets an edge of that survey, and has the survey's date. Each edge that it meets has a crossing, unless it just carries on from a nearer meeting.
 - Transects are cast at the given length, toward the given side, at distances along the smoothed baseline that are a spacing apart to within `spacing_tolerance`, until there's no room for another. On a ring, they stop at least half a spacing short of the first.
+- It's refused for too many spacings just when the settings and the baseline are in range, and the drawn baseline is over a million spacings long by more than a micrometre.
 - Whether a call is refused, and why, doesn't depend on the surveys.
 
 **Proved** of surveys:
@@ -88,7 +89,7 @@ Two transects conflict if they'd cross before the farthest shoreline of either. 
 
 The code that seals and measures a shoreline does see its points. It can't log or send them, but only review keeps them out of a panic's message there. And none of this stops points from being worked out from distances.
 
-**Checked at run time:** the ranges of the settings and the baseline, and that each transect's origin, direction and length are finite.
+**Checked at run time:** the ranges of the settings and the baseline, and that each transect's origin, direction and length are finite. That a call returns at most 1,000,001 transects is also checked on every call, since its proof rests on a test of the count after smoothing. That would panic if smoothing lengthened a baseline by a whole spacing.
 
 **Only tested,** by examples, against separately written geometry on generated coasts, and against a plain model of trimming: the smoothing; that origins lie on the smoothed baseline, at right angles, and turn evenly round a bend; that no crossing is listed twice; the far end of a shoreline that runs along a transect; the order of crossings with one date; that the conflict which is named is the first; the wording of messages; and that a valid baseline and settings are accepted.
 

@@ -104,6 +104,7 @@ pub fn cast(baseline: [Point], surveys: [Survey], settings: Settings) -> Casting
   }
 
   claim if succeeds { are_untangled(result.transects) }
+  claim if succeeds { result.transects.size <= 1_000_001 }
 
   // It differs from what was first cast just as its adjustments say, and only where it has to.
   claim if succeeds {
@@ -114,6 +115,12 @@ pub fn cast(baseline: [Point], surveys: [Survey], settings: Settings) -> Casting
       and are_called_for(whole, result.transects, result.adjustments)
       and respect_priority(whole, result.transects, result.adjustments)
   }
+
+  // It's refused as too long just when all else is in range, and it's over a million spacings.
+  claim (fails CastError.too_many_spacings)
+    == (are_in_range(baseline, settings)
+      and Polyline.through(baseline) is some(line)
+      and line.length() > 1e6 * settings.spacing + 1e-6)
 
   // A refusal doesn't depend on the surveys, so it can't give one away.
   claim if fails problem { baselines(baseline, settings) fails problem }
@@ -148,6 +155,7 @@ fn baselines(baseline: [Point], settings: Settings) -> Baselines {
 fn cast_in_full(baseline: Polyline, index: SurveyIndex, settings: Settings) -> List<Transect> {
   proved require smallest_distance <= settings.spacing <= largest_distance
 
+  claim result.size <= 1_000_001
   claim are_as_cast(result) and are_spaced(result.size, baseline, settings.spacing)
   claim every transect in result {
     is_placed(transect.number, transect.segment(), baseline, settings)
@@ -179,10 +187,14 @@ fn checked_baseline(points: [Point]) -> Polyline {
 fn lay_out(baseline: Polyline, settings: Settings) -> List<Segment> {
   proved require smallest_distance <= settings.spacing <= largest_distance
 
+  claim result.size <= 1_000_001
   claim are_spaced(result.size, baseline, settings.spacing)
   claim every number, segment in result { is_placed(number, segment, baseline, settings) }
 
-  List.filled_by(transect_count(baseline, settings.spacing), number => {
+  count = transect_count(baseline, settings.spacing)
+  if count > most_spacings + 1 { panic("smoothing doesn't lengthen a baseline") }
+
+  List.filled_by(count, number => {
     position = baseline.at(F64(number) * settings.spacing)
     direction = match settings.shore {
       :left => position.heading.turned_left()
@@ -219,6 +231,15 @@ fn stations_within(distance: F64, spacing: F64) -> Size {
 
   last = (distance / spacing).floor().to_int() else panic("the length and the spacing are in range")
   last + 1
+}
+
+spec fn are_in_range(baseline: [Point], settings: Settings) -> Bool {
+  0.01 <= settings.spacing <= 1e8
+    and 0.01 <= settings.length <= 1e8
+    and (if settings.smoothing is some(smoothing) { 0.01 <= smoothing <= 1e8 })
+    and (every point in baseline { point.x.abs() <= 1e8 and point.y.abs() <= 1e8 })
+    and Polyline.through(baseline) is some(line)
+    and 0.01 <= line.length() <= 1e8
 }
 
 // It starts its number of spacings along the baseline, and points a quarter turn toward the shore.

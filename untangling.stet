@@ -47,6 +47,7 @@ pub fn untangle(transects: [Transect]) -> (List<Transect>, List<Adjustment>) {
   proved require are_as_cast(transects)
 
   claim every transect in result.0 { transect.is_well_formed() }
+  claim result.0.size <= transects.size
   claim are_untangled(result.0)
   claim is_true_report(transects, result.0, result.1)
   claim are_called_for(transects, result.0, result.1)
