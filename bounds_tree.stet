@@ -21,6 +21,12 @@ spec fn are_grouped(boxes: [Bounds], groups: [Bounds]) -> Bool {
   }
 }
 
+pub spec fn is_rising(positions: [Size]) -> Bool {
+  every later in 0..positions.size {
+    every earlier in 0..later { positions[earlier] < positions[later] }
+  }
+}
+
 pub fn BoundsTree.new(take boxes: List<Bounds>) -> BoundsTree {
   claim identical(result.boxes, old boxes)
   decreases boxes.size
@@ -44,6 +50,7 @@ pub fn BoundsTree.new(take boxes: List<Bounds>) -> BoundsTree {
 
 // The positions of the boxes that the segment passes through, in order.
 pub fn BoundsTree.along(self, segment: Segment) -> List<Size> {
+  claim is_rising(result)
   claim every index in result {
     index < @boxes.size and segment.passes_through(@boxes[index])
   }

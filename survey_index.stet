@@ -1,7 +1,7 @@
 // Finds the surveys that a segment may meet, since a coast can come in thousands of short pieces.
 
 import ./bounds { Bounds, square_size }
-import ./bounds_tree { BoundsTree }
+import ./bounds_tree { BoundsTree, is_rising }
 import ./segment { Segment }
 import ./survey { Survey }
 
@@ -9,6 +9,9 @@ import ./survey { Survey }
 pub type SurveyIndex { pub readonly surveys: [Survey], order: List<Size>, areas: BoundsTree }
   claim @order.size == @areas.boxes.size
   claim every index in 0..@surveys.size { @order.has(index) }
+  claim every later in 0..@order.size {
+    every earlier in 0..later { @order[earlier] != @order[later] }
+  }
   claim every place, index in @order {
     index < @surveys.size and identical(@areas.boxes[place], @surveys[index].area())
   }
@@ -25,6 +28,7 @@ pub fn SurveyIndex.new(surveys: [Survey]) -> SurveyIndex {
 // The positions of the surveys that the segment may meet, in order.
 pub fn SurveyIndex.along(self, segment: Segment) -> List<Size> {
   claim every index in result { index < @surveys.size }
+  claim is_rising(result)
   claim every index, surveyed in @surveys {
     result.has(index) or surveyed.distances_along(segment).is_empty()
   }

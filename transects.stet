@@ -15,7 +15,7 @@ import ./survey_index { SurveyIndex }
 import ./untangling {
   are_as_cast, are_called_for, are_untangled, is_true_report, respect_priority, untangle,
 }
-import ./warning { warnings_for }
+import ./warning { are_true_warnings, warnings_for }
 
 pub type Point = geometry.Point
 pub type Survey = survey.Survey
@@ -116,6 +116,12 @@ pub fn cast(baseline: [Point], surveys: [Survey], settings: Settings) -> Casting
       and respect_priority(whole, result.transects, result.adjustments)
   }
 
+  // The warnings go by the baseline as it was drawn, and by the transects that are returned.
+  claim if succeeds {
+    drawn = baselines(baseline, settings).drawn
+    are_true_warnings(result.warnings, result.transects, drawn, surveys)
+  }
+
   // It's refused as too long just when all else is in range, and it's over a million spacings.
   claim (fails CastError.too_many_spacings)
     == (are_in_range(baseline, settings)
@@ -135,6 +141,8 @@ pub fn cast(baseline: [Point], surveys: [Survey], settings: Settings) -> Casting
 data Baselines { drawn: Polyline, smoothed: Polyline }
 
 fn baselines(baseline: [Point], settings: Settings) -> Baselines {
+  claim if succeeds { identical(some(result.drawn), Polyline.through(baseline)) }
+
   check_range(:spacing, settings.spacing)
   check_range(:length, settings.length)
   if settings.smoothing is some(smoothing) { check_range(:smoothing, smoothing) }

@@ -6,6 +6,7 @@ import ./geometry { Point, touching }
 import ./measuring { Transect }
 import ./polyline { Polyline }
 import ./segment { Segment }
+import ./survey { Survey }
 import ./survey_index { SurveyIndex }
 
 // This is all that a warning says of a survey, so it's safe for a restricted one.
@@ -36,9 +37,17 @@ Warning is Shown {
 }
 
 pub fn warnings_for(transects: [Transect], drawn: Polyline, index: SurveyIndex) -> List<Warning> {
+  proved require every later in 0..transects.size {
+    every earlier in 0..later { transects[earlier].number < transects[later].number }
+  }
+
+  claim are_true_warnings(result, transects, drawn, index.surveys)
+
   edges = EdgeIndex.new(drawn)
   var warnings = List<Warning>()
-  for transect in transects {
+  for done, transect in transects {
+    invariant are_true_warnings(warnings, transects[..done], drawn, index.surveys)
+
     way = way_back(transect.origin, edges) else continue
     surveys = surveys_across(way, index)
     if surveys.is_empty() { continue }
@@ -61,8 +70,69 @@ fn way_back(origin: Point, drawn: EdgeIndex) -> Segment? {
 
 // The order doesn't depend on the distances, so it doesn't tell which shoreline is nearer.
 fn surveys_across(segment: Segment, index: SurveyIndex) -> List<CrossedSurvey> {
+  claim lists_surveys(result, segment, index.surveys)
+
   index.along(segment)
     .filter(position => not index.surveys[position].distances_along(segment).is_empty())
     .map(position => CrossedSurvey { survey: position, date: index.surveys[position].date })
     .sorted_by(crossed => crossed.date)
+}
+
+// Just the transects that start across a shoreline have a warning, and they have one each, in
+// order.
+pub spec fn are_true_warnings(
+  warnings: [Warning],
+  transects: [Transect],
+  drawn: Polyline,
+  surveys: [Survey],
+) -> Bool {
+  edges = EdgeIndex.new(drawn)
+  (every later in 0..warnings.size {
+    every earlier in 0..later { warnings[earlier].transect < warnings[later].transect }
+  })
+    and (every warning in warnings {
+      any transect in transects { warning.is_true_of(transect, edges, surveys) }
+    })
+    and every transect in transects {
+      if starts_across(transect, edges, surveys) {
+        any warning in warnings { warning.transect == transect.number }
+      }
+    }
+}
+
+pub spec fn starts_across(transect: Transect, drawn: EdgeIndex, surveys: [Survey]) -> Bool {
+  way_back(transect.origin, drawn) is some(way)
+    and any surveyed in surveys { not surveyed.distances_along(way).is_empty() }
+}
+
+// This fixes every field, so it holds nothing else of a survey.
+internal spec fn Warning.is_true_of(
+  self,
+  transect: Transect,
+  drawn: EdgeIndex,
+  surveys: [Survey],
+) -> Bool {
+  identical(self, Warning { transect: transect.number, origin: transect.origin, surveys: @surveys })
+    and not @surveys.is_empty()
+    and way_back(transect.origin, drawn) is some(way)
+    and lists_surveys(@surveys, way, surveys)
+}
+
+// It has each survey that the segment meets once, and no other, by date and then by position.
+pub spec fn lists_surveys(listed: [CrossedSurvey], segment: Segment, surveys: [Survey]) -> Bool {
+  (every crossed in listed {
+    crossed.survey < surveys.size
+      and crossed == CrossedSurvey { survey: crossed.survey, date: surveys[crossed.survey].date }
+      and not surveys[crossed.survey].distances_along(segment).is_empty()
+  })
+    and (every position, surveyed in surveys {
+      surveyed.distances_along(segment).is_empty()
+        or any crossed in listed { crossed.survey == position }
+    })
+    and every later in 0..listed.size {
+      every earlier in 0..later {
+        (one, other) = (listed[earlier], listed[later])
+        one.date < other.date or (one.date == other.date and one.survey < other.survey)
+      }
+    }
 }
