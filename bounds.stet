@@ -1,5 +1,7 @@
 // Bounding boxes.
 
+part proofs/bounds
+
 import ./geometry { Point, touching }
 
 // A box is a little larger than what it holds, so that it covers whatever only touches that.
@@ -30,17 +32,22 @@ pub fn Bounds.overlaps(self, other: Bounds) -> Bool {
 
 // Nothing in the box is nearer to the point than this.
 pub fn Bounds.least_distance(self, point: Point) -> F64 {
-  nearest = Point { x: point.x.clamp(@west, @east), y: point.y.clamp(@south, @north) }
-  (nearest - point).length()
+  (least_square(@west, @east, point.x) + least_square(@south, @north, point.y)).sqrt()
 }
 
 // Nothing in the box is farther from the point than this.
 pub fn Bounds.greatest_distance(self, point: Point) -> F64 {
-  Point {
-    x: max(point.x - @west, @east - point.x),
-    y: max(point.y - @south, @north - point.y),
-  }.length()
+  (greatest_square(@west, @east, point.x) + greatest_square(@south, @north, point.y)).sqrt()
 }
+
+// These give the square of the distance, along one axis, to the range from `low` to `high`.
+fn least_square(low: F64, high: F64, from: F64) -> F64 { square(from.clamp(low, high) - from) }
+
+fn greatest_square(low: F64, high: F64, from: F64) -> F64 {
+  max(square(low - from), square(high - from))
+}
+
+fn square(x: F64) -> F64 { x * x }
 
 // The squares that the box is in, and a metre more, so that rounding can't leave any of it out.
 pub fn Bounds.area(self) -> Bounds {

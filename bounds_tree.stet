@@ -1,7 +1,9 @@
 // A tree of boxes, which finds the few that matter without looking at the rest.
 
-import ./bounds { Bounds }
-import ./geometry { Point, touching }
+part proofs/bounds_tree
+
+import ./bounds { Bounds, covers_at_distance }
+import ./geometry { Point, touching, touching_keeps_order }
 import ./segment { Segment, passes_what_covers }
 
 const group_size = 8
@@ -16,7 +18,7 @@ pub type BoundsTree { pub readonly boxes: List<Bounds>, groups: Box<BoundsTree>?
   }
 
 spec fn are_grouped(boxes: [Bounds], groups: [Bounds]) -> Bool {
-  every index in 0..boxes.size {
+  groups.size == (boxes.size + group_size - 1) / group_size and every index in 0..boxes.size {
     index / group_size < groups.size and groups[index / group_size].covers(boxes[index])
   }
 }
@@ -85,15 +87,38 @@ pub fn BoundsTree.along(self, segment: Segment) -> List<Size> {
 // The positions of the boxes that may hold what's nearest to the point, or is as near to within a
 // micrometre, in order. A box is left out if all of some other box is nearer than that.
 pub fn BoundsTree.around(self, point: Point) -> List<Size> {
+  proved require point.is_finite()
+
+  claim every index in result { index < @boxes.size }
+  claim every index, box in @boxes { result.has(index) or is_outdone(box, @boxes, point) }
+
   groups: List<Size> = if @groups is some(above) { above.around(point) } else { [0] }
-  var members = List<Size>(), reach = F64.infinity()
-  for group in groups {
+  prove every index, box in @boxes {
+    groups.has(index / group_size) or is_outdone(box, @boxes, point)
+  } by {
+    if @groups is some(above) { outdone_with_group(index, @boxes, above.boxes, point) }
+  }
+
+  var members = List<Size>()
+  for done, group in groups {
+    invariant every index in members { index < @boxes.size }
+    invariant every index in 0..@boxes.size {
+      if groups[..done].has(index / group_size) { members.has(index) }
+    }
+
     for index in group * group_size..min((group + 1) * group_size, @boxes.size) {
       members.push(index)
-      reach = min(reach, @boxes[index].greatest_distance(point))
     }
   }
 
-  members.retain(index => @boxes[index].least_distance(point) <= reach + touching)
-  members
+  closest = members.min_by(index => @boxes[index].greatest_distance(point)) else return []
+  reach = @boxes[closest].greatest_distance(point)
+  members.filter(index => not reach + touching < @boxes[index].least_distance(point))
+}
+
+// All of some box is nearer to the point than any of this one, by over a micrometre.
+pub spec fn is_outdone(box: Bounds, boxes: [Bounds], point: Point) -> Bool {
+  any other in boxes {
+    other.greatest_distance(point) + touching < box.least_distance(point)
+  }
 }

@@ -29,6 +29,10 @@ pub fn Point.length(self) -> F64 { @dot(self).sqrt() }
 internal fn Point.turned_left(self) -> Point { Point { x: 0.0 - @y, y: @x } }
 internal fn Point.turned_right(self) -> Point { Point { x: @y, y: 0.0 - @x } }
 
+pub proof fn touching_keeps_order(near: F64, far: F64) {
+  claim if near <= far { near + touching <= far + touching }
+}
+
 test Point.is_on_map {
   Point { x: -1e8, y: 1e8 }           => true
   Point { x: 0.0, y: -1.1e8 }         => false

@@ -3,7 +3,7 @@
 part proofs/measuring
 
 import time { Date }
-import ./geometry { Point, touching }
+import ./geometry { Point, touching, touching_keeps_order }
 import ./segment { Segment, is_drawable }
 import ./survey { Survey }
 import ./survey_index { SurveyIndex }

@@ -59,6 +59,8 @@ pub fn warnings_for(transects: [Transect], drawn: Polyline, index: SurveyIndex) 
 
 // From an origin to the nearest place on the drawn baseline, or none if it's already there.
 fn way_back(origin: Point, drawn: EdgeIndex) -> Segment? {
+  proved require origin.is_finite()
+
   nearest = drawn.nearest(origin)
   if nearest.distance <= touching { return none }
   Segment {

@@ -27,10 +27,6 @@ proof fn cut_at_farthest(whole: Transect, cut: Transect, limit: F64) {
   }
 }
 
-proof fn touching_keeps_order(near: F64, far: F64) {
-  claim if near <= far { near + touching <= far + touching }
-}
-
 spec fn is_a_distance(crossing: Crossing, segment: Segment, surveys: [Survey]) -> Bool {
   crossing.survey < surveys.size
     and crossing.date == surveys[crossing.survey].date
