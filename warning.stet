@@ -48,13 +48,22 @@ pub fn warnings_for(transects: [Transect], drawn: Polyline, index: SurveyIndex) 
   for done, transect in transects {
     invariant are_true_warnings(warnings, transects[..done], drawn, index.surveys)
 
-    way = way_back(transect.origin, edges) else continue
-    surveys = surveys_across(way, index)
-    if surveys.is_empty() { continue }
-    warnings.push(Warning { transect: transect.number, origin: transect.origin, surveys })
+    if warning_for(transect, edges, index) is some(found) { warnings.push(found) }
   }
 
   warnings
+}
+
+fn warning_for(transect: Transect, drawn: EdgeIndex, index: SurveyIndex) -> Warning? {
+  claim match result {
+    some(found) =>
+      found.transect == transect.number and found.is_true_of(transect, drawn, index.surveys)
+    none => not starts_across(transect, drawn, index.surveys)
+  }
+
+  surveys = surveys_across(try way_back(transect.origin, drawn), index)
+  if surveys.is_empty() { return none }
+  Warning { transect: transect.number, origin: transect.origin, surveys }
 }
 
 // From an origin to the nearest place on the drawn baseline, or none if it's already there.
@@ -93,7 +102,9 @@ pub spec fn are_true_warnings(
     every earlier in 0..later { warnings[earlier].transect < warnings[later].transect }
   })
     and (every warning in warnings {
-      any transect in transects { warning.is_true_of(transect, edges, surveys) }
+      any transect in transects {
+        warning.transect == transect.number and warning.is_true_of(transect, edges, surveys)
+      }
     })
     and every transect in transects {
       if starts_across(transect, edges, surveys) {
@@ -103,6 +114,7 @@ pub spec fn are_true_warnings(
 }
 
 pub spec fn starts_across(transect: Transect, drawn: EdgeIndex, surveys: [Survey]) -> Bool {
+  opaque
   way_back(transect.origin, drawn) is some(way)
     and any surveyed in surveys { not surveyed.distances_along(way).is_empty() }
 }
@@ -114,6 +126,7 @@ internal spec fn Warning.is_true_of(
   drawn: EdgeIndex,
   surveys: [Survey],
 ) -> Bool {
+  opaque
   identical(self, Warning { transect: transect.number, origin: transect.origin, surveys: @surveys })
     and not @surveys.is_empty()
     and way_back(transect.origin, drawn) is some(way)
