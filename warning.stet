@@ -1,6 +1,7 @@
 // Warns of the transects that smoothing has carried across a shoreline.
 
 import time { Date }
+import ./bounds_tree { is_rising }
 import ./edge_index { EdgeIndex }
 import ./geometry { Point, touching }
 import ./measuring { Transect }
@@ -83,9 +84,27 @@ fn way_back(origin: Point, drawn: EdgeIndex) -> Segment? {
 fn surveys_across(segment: Segment, index: SurveyIndex) -> List<CrossedSurvey> {
   claim lists_surveys(result, segment, index.surveys)
 
-  index.along(segment)
+  met = index.along(segment)
     .filter(position => not index.surveys[position].distances_along(segment).is_empty())
-    .map(position => CrossedSurvey { survey: position, date: index.surveys[position].date })
+  prove is_rising(met)
+  oldest_first(met, index.surveys)
+}
+
+// The sort is stable, so surveys with the same date stay in order of position.
+fn oldest_first(positions: [Size], surveys: [Survey]) -> List<CrossedSurvey> {
+  proved require is_rising(positions), every position in positions { position < surveys.size }
+
+  claim are_oldest_first(result)
+  claim every crossed in result {
+    positions.has(crossed.survey) and crossed.date == surveys[crossed.survey].date
+  }
+
+  claim every position in positions {
+    any crossed in result { crossed.survey == position }
+  }
+
+  positions
+    .map(position => CrossedSurvey { survey: position, date: surveys[position].date })
     .sorted_by(crossed => crossed.date)
 }
 
@@ -144,10 +163,14 @@ pub spec fn lists_surveys(listed: [CrossedSurvey], segment: Segment, surveys: [S
       surveyed.distances_along(segment).is_empty()
         or any crossed in listed { crossed.survey == position }
     })
-    and every later in 0..listed.size {
-      every earlier in 0..later {
-        (one, other) = (listed[earlier], listed[later])
-        one.date < other.date or (one.date == other.date and one.survey < other.survey)
-      }
+    and are_oldest_first(listed)
+}
+
+pub spec fn are_oldest_first(listed: [CrossedSurvey]) -> Bool {
+  every later in 0..listed.size {
+    every earlier in 0..later {
+      (one, other) = (listed[earlier], listed[later])
+      one.date < other.date or (one.date == other.date and one.survey < other.survey)
     }
+  }
 }
