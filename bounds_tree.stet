@@ -37,7 +37,6 @@ pub fn BoundsTree.new(take boxes: List<Bounds>) -> BoundsTree {
 
   var groups = List<Bounds>()
   for index, box in boxes {
-    invariant groups.size == (index + group_size - 1) / group_size
     invariant are_grouped(boxes[..index], groups)
 
     if index % group_size == 0 {
@@ -101,7 +100,6 @@ pub fn BoundsTree.around(self, point: Point) -> List<Size> {
 
   var members = List<Size>()
   for done, group in groups {
-    invariant every index in members { index < @boxes.size }
     invariant every index in 0..@boxes.size {
       if groups[..done].has(index / group_size) { members.has(index) }
     }

@@ -62,6 +62,7 @@ pub fn untangle(transects: [Transect]) -> (List<Transect>, List<Adjustment>) {
       done.transect < number and done.counts_its_loss(transects[done.transect])
     }
 
+    // The report is true of the transects so far. Without these, its proof takes a long search.
     invariant are_in_order(kept, adjustments)
     invariant every done in transects[..number] { is_accounted_for(done, kept, adjustments) }
     invariant every done in kept { is_cast_or_reported(done, transects, adjustments) }

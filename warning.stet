@@ -47,6 +47,7 @@ pub fn warnings_for(transects: [Transect], drawn: Polyline, index: SurveyIndex) 
   edges = EdgeIndex.new(drawn)
   var warnings = List<Warning>()
   for done, transect in transects {
+    // The warnings so far are just those of the transects so far.
     invariant are_true_warnings(warnings, transects[..done], drawn, index.surveys)
 
     if warning_for(transect, edges, index) is some(found) { warnings.push(found) }
@@ -86,7 +87,6 @@ fn surveys_across(segment: Segment, index: SurveyIndex) -> List<CrossedSurvey> {
 
   met = index.along(segment)
     .filter(position => not index.surveys[position].distances_along(segment).is_empty())
-  prove is_rising(met)
   oldest_first(met, index.surveys)
 }
 
