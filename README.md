@@ -72,6 +72,8 @@ Two transects conflict if they'd cross before the farthest shoreline of either. 
 - A transect only loses a crossing if one that has priority is in its way by then, to within a micrometre.
 - Before trimming, each crossing is a place where the transect meets an edge of that survey, and has the survey's date. Each edge that it meets has a crossing, unless it just carries on from a nearer meeting.
 - Transects are cast at the given length, toward the given side, at distances along the smoothed baseline that are a spacing apart to within `spacing_tolerance`, until there's no room for another. On a ring, they stop at least half a spacing short of the first.
+- A returned transect has one warning if the line from its origin back to the drawn baseline meets a survey, and there are no other warnings. They're in order along the baseline.
+- A warning holds the transect's number and origin, and the position and date of each survey that the line meets, and nothing else. It lists each survey once, by date and then by position.
 - It's refused for too many spacings just when the settings and the baseline are in range, and the drawn baseline is over a million spacings long by more than a micrometre.
 - Whether a call is refused, and why, doesn't depend on the surveys.
 
@@ -83,6 +85,7 @@ Two transects conflict if they'd cross before the farthest shoreline of either. 
 **Where the proofs stop:**
 - "Crosses" and "meets" mean that the package's own functions find that two segments touch and that their bounding boxes overlap. Two transects cross if each is found to touch the other. That those functions agree with true geometry is only tested.
 - Finding the point and the heading at a distance along the baseline is only tested, so the tolerance is proved of the distances and tested of the origins. The spacing proof supposes a smoothed baseline of at most 200,000 km, and that smoothing never lengthens a line is only tested.
+- Drawing the line back to the baseline is partly proved: the search gives a place that no edge beats by more than a micrometre, supposing that the baseline is on the map and each edge's distance is a number. The nearest place on one edge, the choice between equally near places, the line from the origin to that place, and that an origin within a micrometre has no warning are only tested.
 - Nothing proves that a call finishes or doesn't panic.
 
 **Enforced by the compiler:** a restricted survey keeps its points inside a sealed function that gives distances. The seal also holds its extent, rounded out to 100 m squares, which is used to skip faraway surveys and is never returned. Code that's given a `Survey`, even a new method in this package, can't read, print, trace or encode its points. test/restricted_points.sh tries the ways in from another program. A `SurveyError` holds no data.
@@ -91,6 +94,6 @@ The code that seals and measures a shoreline does see its points. It can't log o
 
 **Checked at run time:** the ranges of the settings and the baseline, and that each transect's origin, direction and length are finite. That a call returns at most 1,000,001 transects is also checked on every call, since its proof rests on a test of the count after smoothing. That would panic if smoothing lengthened a baseline by a whole spacing.
 
-**Only tested,** by examples, against separately written geometry on generated coasts, and against a plain model of trimming: the smoothing; that origins lie on the smoothed baseline, at right angles, and turn evenly round a bend; that no crossing is listed twice; the far end of a shoreline that runs along a transect; the order of crossings with one date; that the conflict which is named is the first; the wording of messages; and that a valid baseline and settings are accepted.
+**Only tested,** by examples, against separately written geometry on generated coasts, and against plain models of trimming and of the warnings: the smoothing; that origins lie on the smoothed baseline, at right angles, and turn evenly round a bend; that no crossing is listed twice; the far end of a shoreline that runs along a transect; the order of crossings with one date; that the conflict which is named is the first; the wording of messages; and that a valid baseline and settings are accepted.
 
-test/long_coast.stet casts 115,000 transects against two million surveyed points, in about 2 seconds and 550 MB. It takes about as long with any `length`, or with the shorelines in thousands of pieces, which test/costly_inputs.stet checks on a shorter coast.
+test/long_coast.stet casts 115,000 transects against two million surveyed points, in about 2 seconds and 550 MB. It takes about as long with any `length`, or with the shorelines in thousands of pieces, which test/costly_inputs.stet checks on a shorter coast. test/many_warnings.stet gives 49,000 warnings on a baseline of half a million points, also in about 2 seconds. test/most_transects.stet casts the 1,000,001 that are allowed, with no surveys, in about a second and 300 MB. Memory also grows with the crossings, so nearly a million on the long coast take 30 seconds and 3.7 GB.
