@@ -72,11 +72,7 @@ pub fn untangle(transects: [Transect]) -> (List<Transect>, List<Adjustment>) {
         and done.spares_the_rest(transects[done.transect])
     }
 
-    invariant every done in adjustments {
-      done.lost_crossings == 0 or any neighbour in 0..cores.size {
-        gave_way_to(transects[done.transect], neighbour, transects, cores)
-      }
-    }
+    invariant every done in adjustments { is_for_priority(done, transects, cores) }
 
     invariant every done in 0..number {
       if cores[done] is not none {
@@ -92,6 +88,8 @@ pub fn untangle(transects: [Transect]) -> (List<Transect>, List<Adjustment>) {
     }
   }
 
+  // This is a lemma because the search for its proof is unsteady among so many other facts.
+  proof gave_way_to_kept(transects, cores, kept, adjustments)
   (kept, adjustments)
 }
 

@@ -32,6 +32,40 @@ spec fn gave_way_to(
     and transect.loses_nothing_before(distance, cores[transect.number])
 }
 
+// It leaves just the transect's core, and loses crossings only to a neighbour with priority.
+spec fn is_for_priority(adjustment: Adjustment, cast: [Transect], cores: [Transect?]) -> Bool {
+  adjustment.transect < cast.size
+    and cast.size == cores.size
+    and (if cores[adjustment.transect] is some(core) {
+      adjustment.action is :trimmed(length) and length == core.length
+    })
+    and (adjustment.lost_crossings == 0 or any neighbour in 0..cores.size {
+      gave_way_to(cast[adjustment.transect], neighbour, cast, cores)
+    })
+}
+
+proof fn gave_way_to_kept(
+  cast: [Transect],
+  cores: [Transect?],
+  kept: [Transect],
+  adjustments: [Adjustment],
+) {
+  require every number, transect in cast { transect.number == number }
+  require every transect in kept {
+    transect.number < cores.size and identical(cores[transect.number], transect.core())
+  }
+
+  require every number in 0..cores.size {
+    if cores[number] is not none {
+      any transect in kept { transect.number == number }
+    }
+  }
+
+  require every adjustment in adjustments { is_for_priority(adjustment, cast, cores) }
+
+  claim respect_priority(cast, kept, adjustments)
+}
+
 spec fn is_tree_of(tree: BoundsTree, transects: [Transect]) -> Bool {
   tree.boxes.size == transects.size and every number, transect in transects {
     identical(tree.boxes[number], transect.reach().bounds())
