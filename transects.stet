@@ -1,5 +1,5 @@
-// Casts transects from a smoothed offshore baseline, and measures where they cross dated
-// shorelines.
+// Casts transects from a smoothed offshore baseline, and measures where they cross dated shorelines
+// and how fast the shoreline has moved.
 //
 // Coordinates and distances are in metres, on a flat map with x to the east and y to the north.
 
@@ -8,6 +8,8 @@ pub module
 import ./geometry { largest_distance, touching }
 import ./measuring { is_in_date_order, lists_distances, measure }
 import ./polyline { Polyline, Position }
+import ./positions
+import ./rates { entries_for }
 import ./segment { Segment }
 import ./smoothing { smooth }
 import ./survey
@@ -27,6 +29,10 @@ pub type Action = untangling.Action
 pub type Conflict = untangling.Conflict
 pub type Warning = warning.Warning
 pub type CrossedSurvey = warning.CrossedSurvey
+pub type Choice = positions.Choice
+pub type LeftOut = positions.LeftOut
+pub type Omission = positions.Omission
+pub type Entry = rates.Entry
 
 // Measured along the smoothed baseline, the gap between one origin and the next is within this of
 // the spacing.
@@ -68,6 +74,11 @@ pub data Casting {
   // One for each returned transect that starts across a shoreline from the baseline as it was
   // drawn, in the same order.
   warnings: List<Warning>,
+}
+
+pub data Rates {
+  // One for each transect that `cast` returns, in the same order.
+  entries: List<Entry>,
 }
 
 pub type Distance = spacing | length | smoothing | baseline_length
@@ -136,6 +147,21 @@ pub fn cast(baseline: [Point], surveys: [Survey], settings: Settings) -> Casting
   (transects, adjustments) = untangle(cast_in_full(smoothed, index, settings))
   warnings = warnings_for(transects, drawn, index)
   Casting { smoothed_baseline: smoothed.points, transects, adjustments, warnings }
+}
+
+// Casts as `cast` does, and gives the rate of shoreline change on each transect that it returns. A
+// Casting isn't enough to work these out from, as it doesn't say which crossings were trimmed away.
+pub fn cast_rates(
+  baseline: [Point],
+  surveys: [Survey],
+  settings: Settings,
+  choice: Choice = :nearest,
+) -> Rates fails CastError {
+  Baselines { drawn, smoothed } = baselines(baseline, settings)
+  index = SurveyIndex.new(surveys)
+  whole = cast_in_full(smoothed, index, settings)
+  (kept, _) = untangle(whole)
+  Rates { entries: entries_for(whole, kept, warnings_for(kept, drawn, index), choice) }
 }
 
 data Baselines { drawn: Polyline, smoothed: Polyline }

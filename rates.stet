@@ -1,0 +1,41 @@
+// How fast the shoreline has moved on each transect.
+
+import time { Date }
+import ./measuring { Crossing, Transect }
+import ./positions { Choice, LeftOut, choose_positions }
+import ./warning { Warning }
+
+pub data Entry {
+  transect: Size,
+
+  // The chosen crossing of each date that's used, oldest first.
+  positions: List<Crossing>,
+
+  // Oldest first. A date that's neither crossed nor in the warning is in neither list.
+  left_out: List<LeftOut>,
+}
+
+// `whole` has every transect at full length, by number, and `kept` has those that are returned.
+pub fn entries_for(
+  whole: [Transect],
+  kept: [Transect],
+  warnings: [Warning],
+  choice: Choice,
+) -> List<Entry> {
+  kept.map(transect => {
+    crossings = whole[transect.number].crossings
+    warned = warned_dates(transect.number, warnings)
+    (positions, left_out) = choose_positions(crossings, transect.length, warned, choice)
+    Entry { transect: transect.number, positions, left_out }
+  })
+}
+
+// The warnings are in order along the baseline.
+fn warned_dates(transect: Size, warnings: [Warning]) -> Set<Date> {
+  place = warnings.partition_point(warning => warning.transect < transect)
+  if warnings.get(place) is some(warning) and warning.transect == transect {
+    Set.of(warning.surveys.map(crossed => crossed.date))
+  } else {
+    Set()
+  }
+}

@@ -1,0 +1,128 @@
+// Checks the rates of change, as a user of the package would.
+
+import transects { Choice, Entry, LeftOut, Rates, Settings, Survey, cast, cast_rates }
+import ../helpers { line, new_year }
+
+const straight = line([(0.0, 0.0), (100.0, 0.0)])
+const usual = Settings { spacing: 50.0, length: 200.0, shore: :left }
+
+fn along(year: Int, points: [(F64, F64)]) -> Survey { Survey.open(new_year(year), line(points)) }
+
+fn level(year: Int, y: F64) -> Survey { along(year, [(-10.0, y), (110.0, y)]) }
+
+// Each position's survey and distance, to four places.
+fn positions_of(entry: Entry) -> List<(Int, F64)> {
+  entry.positions.map(position => (position.survey, position.distance.round_to(4)))
+}
+
+fn beach() -> List<Survey> {
+  restricted = Survey.restricted(new_year(2008), line([(-10.0, 74.0), (110.0, 74.0)]))
+  [level(2020, 70.0), level(2000, 50.0), restricted]
+}
+
+test "every date has a position, oldest first, even a restricted survey's" {
+  rates = cast_rates(straight, beach(), usual)
+  expect rates.entries.map(entry => entry.transect) == [0, 1, 2]
+  for entry in rates.entries {
+    expect positions_of(entry) == [(1, 50.0), (2, 74.0), (0, 70.0)]
+    expect entry.positions.map(position => position.date.year) == [2000, 2008, 2020]
+    expect entry.left_out == []
+  }
+}
+
+fn island() -> List<Survey> {
+  both_shores = along(2020, [(-10.0, 70.0), (110.0, 70.0), (110.0, 142.0), (-10.0, 142.0)])
+  [level(2000, 150.0), level(2000, 50.0), both_shores]
+}
+
+test "an island is measured on its near shore by default" {
+  entries = cast_rates(straight, island(), usual).entries
+  expect entries.size == 3
+  for entry in entries { expect positions_of(entry) == [(1, 50.0), (2, 70.0)] }
+}
+
+test "an island is measured on its far shore if I choose" {
+  entries = cast_rates(straight, island(), usual, :farthest).entries
+  expect entries.size == 3
+  for entry in entries { expect positions_of(entry) == [(0, 150.0), (2, 142.0)] }
+}
+
+fn short_survey() -> List<Survey> {
+  [level(2000, 50.0), along(2020, [(-10.0, 36.0), (60.0, 64.0)])]
+}
+
+test "a date that a transect doesn't cross is in neither list" {
+  rates = cast_rates(straight, short_survey(), usual)
+  expect positions_of(rates.entries[2]) == [(0, 50.0)] and rates.entries[2].left_out == []
+}
+
+const corner = line([(-130.0, 0.0), (0.0, 0.0), (0.0, 150.0)])
+const unsmoothed = Settings { spacing: 100.0, length: 100.0, shore: :left, smoothing: 0.01 }
+
+fn headland() -> List<Survey> {
+  shores = [(2000, 20.0), (2008, 25.0), (2020, 28.0)].map(((year, d)) => along(year, [
+    (-200.0, d),
+    (-d, d),
+    (-d, 200.0),
+  ]))
+  shores + [along(2008, [(-50.0, 60.0), (-50.0, 90.0), (-10.0, 90.0)])]
+}
+
+test "losing a crossing that wasn't chosen leaves nothing out" {
+  [adjustment] = cast(corner, headland(), unsmoothed).adjustments else panic("one is trimmed")
+  expect adjustment.transect == 1 and adjustment.lost_crossings == 1
+
+  rates = cast_rates(corner, headland(), unsmoothed)
+  expect rates.entries.size == 3
+  for entry in rates.entries {
+    expect positions_of(entry) == [(0, 20.0), (1, 25.0), (2, 28.0)] and entry.left_out == []
+  }
+}
+
+test "a date is left out if trimming took its chosen crossing" {
+  rates = cast_rates(corner, headland(), unsmoothed, :farthest)
+  expect positions_of(rates.entries[1]) == [(0, 20.0), (2, 28.0)]
+  expect rates.entries[1].left_out == [LeftOut { date: new_year(2008), reason: :trimming }]
+  expect positions_of(rates.entries[2]) == [(0, 20.0), (3, 50.0), (2, 28.0)]
+}
+
+test "a dropped transect has no entry" {
+  surveys = [
+    along(2000, [(-40.0, 60.0), (-40.0, 80.0), (-10.0, 80.0)]),
+    along(2020, [(-50.0, 60.0), (-50.0, 90.0), (-10.0, 90.0)]),
+  ]
+
+  rates = cast_rates(corner, surveys, unsmoothed)
+  expect rates.entries.map(entry => (entry.transect, entry.positions.size)) == [(0, 0), (2, 2)]
+}
+
+const tray = line([(0.0, 0.0), (0.0, -20.0), (100.0, -20.0), (100.0, 0.0)])
+const straightened = Settings { ..usual, smoothing: 1e6 }
+
+fn spit() -> List<Survey> {
+  hook = along(1992, [(40.0, -9.0), (70.0, -9.0), (70.0, 120.0), (40.0, 120.0)])
+  [hook, level(2000, 50.0), level(2020, 70.0)]
+}
+
+test "a date in the warning is left out, though the transect crosses it" {
+  expect cast(tray, spit(), straightened).transects[1].crossings[0].distance.is_near(120.0, 1e-6)
+
+  rates = cast_rates(tray, spit(), straightened)
+  expect rates.entries.map(entry => entry.left_out)
+    == [[], [LeftOut { date: new_year(1992), reason: :warning }], []]
+  expect rates.entries.all(entry => positions_of(entry) == [(1, 50.0), (2, 70.0)])
+}
+
+test "a warning leaves out the whole date once, whether or not it's crossed" {
+  behind = [-5.0, -9.0].map(y => along(1992, [(40.0, y), (60.0, y)]))
+  surveys = behind + [level(each(1992, 2000), 50.0)]
+  entry = cast_rates(tray, surveys, straightened, each(Choice.all)).entries[1]
+  expect entry.left_out == [LeftOut { date: new_year(1992), reason: :warning }]
+  expect entry.positions.size == if surveys[2].date.year == 1992 { 0 } else { 1 }
+}
+
+test "with no surveys, each transect still has an entry" {
+  rates = cast_rates(straight, [], usual)
+  expect rates.entries
+    == List.filled_by(3, transect => Entry { transect, positions: [], left_out: [] })
+}
