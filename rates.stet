@@ -1,6 +1,7 @@
 // How fast the shoreline has moved on each transect.
 
 import time { Date }
+import ./figures { Figures, figures_of }
 import ./measuring { Crossing, Transect }
 import ./positions { Choice, LeftOut, choose_positions }
 import ./warning { Warning }
@@ -13,6 +14,9 @@ pub data Entry {
 
   // Oldest first. A date that's neither crossed nor in the warning is in neither list.
   left_out: List<LeftOut>,
+
+  // These take two positions.
+  figures: Figures?,
 }
 
 // `whole` has every transect at full length, by number, and `kept` has those that are returned.
@@ -26,7 +30,7 @@ pub fn entries_for(
     crossings = whole[transect.number].crossings
     warned = warned_dates(transect.number, warnings)
     (positions, left_out) = choose_positions(crossings, transect.length, warned, choice)
-    Entry { transect: transect.number, positions, left_out }
+    Entry { transect: transect.number, positions, left_out, figures: figures_of(positions) }
   })
 }
 

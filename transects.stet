@@ -5,6 +5,7 @@
 
 pub module
 
+import ./figures
 import ./geometry { largest_distance, touching }
 import ./measuring { is_in_date_order, lists_distances, measure }
 import ./polyline { Polyline, Position }
@@ -32,6 +33,7 @@ pub type CrossedSurvey = warning.CrossedSurvey
 pub type Choice = positions.Choice
 pub type LeftOut = positions.LeftOut
 pub type Omission = positions.Omission
+pub type Figures = figures.Figures
 pub type Entry = rates.Entry
 
 // Measured along the smoothed baseline, the gap between one origin and the next is within this of

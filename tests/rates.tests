@@ -1,6 +1,6 @@
 // Checks the rates of change, as a user of the package would.
 
-import transects { Choice, Entry, LeftOut, Rates, Settings, Survey, cast, cast_rates }
+import transects { Choice, Entry, Figures, LeftOut, Rates, Settings, Survey, cast, cast_rates }
 import ../helpers { line, new_year }
 
 const straight = line([(0.0, 0.0), (100.0, 0.0)])
@@ -13,6 +13,12 @@ fn level(year: Int, y: F64) -> Survey { along(year, [(-10.0, y), (110.0, y)]) }
 // Each position's survey and distance, to four places.
 fn positions_of(entry: Entry) -> List<(Int, F64)> {
   entry.positions.map(position => (position.survey, position.distance.round_to(4)))
+}
+
+fn figures_of(entry: Entry) -> Figures { entry.figures else panic("it should have figures") }
+
+fn trends(rates: Rates) -> List<F64?> {
+  rates.entries.map(entry => entry.figures.map(figures => figures.trend.round_to(4)))
 }
 
 fn beach() -> List<Survey> {
@@ -30,6 +36,15 @@ test "every date has a position, oldest first, even a restricted survey's" {
   }
 }
 
+test "three positions give every figure" {
+  for entry in cast_rates(straight, beach(), usual).entries {
+    figures = figures_of(entry)
+    expect figures.net_movement == -20.0 and figures.envelope == 24.0
+    expect figures.end_point_rate == -1.0
+    expect figures.trend.round_to(4) == -0.8947 and figures.trend_error?.round_to(4) == 0.9116
+  }
+}
+
 fn island() -> List<Survey> {
   both_shores = along(2020, [(-10.0, 70.0), (110.0, 70.0), (110.0, 142.0), (-10.0, 142.0)])
   [level(2000, 150.0), level(2000, 50.0), both_shores]
@@ -38,13 +53,23 @@ fn island() -> List<Survey> {
 test "an island is measured on its near shore by default" {
   entries = cast_rates(straight, island(), usual).entries
   expect entries.size == 3
-  for entry in entries { expect positions_of(entry) == [(1, 50.0), (2, 70.0)] }
+  for entry in entries {
+    expect positions_of(entry) == [(1, 50.0), (2, 70.0)]
+
+    figures = figures_of(entry)
+    expect figures.end_point_rate == -1.0 and figures.trend == -1.0 and figures.trend_error is none
+  }
 }
 
 test "an island is measured on its far shore if I choose" {
   entries = cast_rates(straight, island(), usual, :farthest).entries
   expect entries.size == 3
-  for entry in entries { expect positions_of(entry) == [(0, 150.0), (2, 142.0)] }
+  for entry in entries {
+    expect positions_of(entry) == [(0, 150.0), (2, 142.0)]
+
+    figures = figures_of(entry)
+    expect figures.end_point_rate == 0.4 and figures.trend == 0.4 and figures.trend_error is none
+  }
 }
 
 fn short_survey() -> List<Survey> {
@@ -54,6 +79,7 @@ fn short_survey() -> List<Survey> {
 test "a date that a transect doesn't cross is in neither list" {
   rates = cast_rates(straight, short_survey(), usual)
   expect positions_of(rates.entries[2]) == [(0, 50.0)] and rates.entries[2].left_out == []
+  expect trends(rates) == [0.5, -0.5, none]
 }
 
 const corner = line([(-130.0, 0.0), (0.0, 0.0), (0.0, 150.0)])
@@ -73,7 +99,7 @@ test "losing a crossing that wasn't chosen leaves nothing out" {
   expect adjustment.transect == 1 and adjustment.lost_crossings == 1
 
   rates = cast_rates(corner, headland(), unsmoothed)
-  expect rates.entries.size == 3
+  expect trends(rates) == [-0.3882, -0.3882, -0.3882]
   for entry in rates.entries {
     expect positions_of(entry) == [(0, 20.0), (1, 25.0), (2, 28.0)] and entry.left_out == []
   }
@@ -84,6 +110,7 @@ test "a date is left out if trimming took its chosen crossing" {
   expect positions_of(rates.entries[1]) == [(0, 20.0), (2, 28.0)]
   expect rates.entries[1].left_out == [LeftOut { date: new_year(2008), reason: :trimming }]
   expect positions_of(rates.entries[2]) == [(0, 20.0), (3, 50.0), (2, 28.0)]
+  expect trends(rates) == [-0.3882, -0.4, -0.2237]
 }
 
 test "a dropped transect has no entry" {
@@ -94,6 +121,7 @@ test "a dropped transect has no entry" {
 
   rates = cast_rates(corner, surveys, unsmoothed)
   expect rates.entries.map(entry => (entry.transect, entry.positions.size)) == [(0, 0), (2, 2)]
+  expect trends(rates) == [none, -0.5]
 }
 
 const tray = line([(0.0, 0.0), (0.0, -20.0), (100.0, -20.0), (100.0, 0.0)])
@@ -111,6 +139,7 @@ test "a date in the warning is left out, though the transect crosses it" {
   expect rates.entries.map(entry => entry.left_out)
     == [[], [LeftOut { date: new_year(1992), reason: :warning }], []]
   expect rates.entries.all(entry => positions_of(entry) == [(1, 50.0), (2, 70.0)])
+  expect trends(rates) == [-1.0, -1.0, -1.0]
 }
 
 test "a warning leaves out the whole date once, whether or not it's crossed" {
@@ -124,5 +153,5 @@ test "a warning leaves out the whole date once, whether or not it's crossed" {
 test "with no surveys, each transect still has an entry" {
   rates = cast_rates(straight, [], usual)
   expect rates.entries
-    == List.filled_by(3, transect => Entry { transect, positions: [], left_out: [] })
+    == List.filled_by(3, transect => Entry { transect, positions: [], left_out: [], figures: none })
 }

@@ -1,0 +1,77 @@
+// How far and how fast a shoreline has moved, from its positions on one transect.
+
+import ./measuring { Crossing }
+
+const days_in_a_year = 365.25
+
+// Distances are in metres, and rates in metres a year. Movement toward the baseline is positive, so
+// retreat is negative.
+pub data Figures {
+  // From the oldest position to the newest.
+  net_movement: F64,
+
+  // The largest distance less the smallest.
+  envelope: F64,
+
+  // The net movement over the years that it took.
+  end_point_rate: F64,
+
+  // The least-squares slope of movement against time.
+  trend: F64,
+
+  // The trend's standard error, which takes three positions.
+  trend_error: F64?,
+}
+
+// The positions are oldest first, and no two share a date. Returns none if there aren't two.
+pub fn figures_of(positions: [Crossing]) -> Figures? {
+  [oldest, .., newest] = positions else return none
+  samples = positions.map(position => sample_of(position, oldest))
+  Sample { years, movement } = sample_of(newest, oldest)
+  (trend, trend_error) = fit_line(samples)
+  Figures {
+    net_movement: movement,
+    envelope: envelope_of(positions),
+    end_point_rate: movement / years,
+    trend,
+    trend_error,
+  }
+}
+
+fn envelope_of(positions: [Crossing]) -> F64 {
+  var smallest = positions[0].distance, largest = positions[0].distance
+  for position in positions {
+    smallest = min(smallest, position.distance)
+    largest = max(largest, position.distance)
+  }
+
+  largest - smallest
+}
+
+// The time and the movement since the oldest position.
+data Sample { years: F64, movement: F64 }
+
+fn sample_of(position: Crossing, oldest: Crossing) -> Sample {
+  Sample {
+    years: F64(position.date.day_number() - oldest.date.day_number()) / days_in_a_year,
+    movement: oldest.distance - position.distance,
+  }
+}
+
+// Returns the slope and its standard error. The means are taken off before anything is squared,
+// since subtracting large sums would lose the digits of a close fit.
+fn fit_line(samples: [Sample]) -> (F64, F64?) {
+  total = F64(samples.size)
+  mean_years = samples.sum(sample => sample.years) / total
+  mean_movement = samples.sum(sample => sample.movement) / total
+  centred = samples.map(sample => {
+    Sample { years: sample.years - mean_years, movement: sample.movement - mean_movement }
+  })
+
+  spread = centred.sum(sample => sample.years * sample.years)
+  slope = centred.sum(sample => sample.years * sample.movement) / spread
+  if samples.size < 3 { return (slope, none) }
+
+  misfit = centred.sum(sample => (sample.movement - slope * sample.years).powi(2))
+  (slope, (misfit / F64(samples.size - 2) / spread).sqrt())
+}
