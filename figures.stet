@@ -16,7 +16,10 @@ pub data Figures {
   // The net movement over the years that it took.
   end_point_rate: F64,
 
-  // The least-squares slope of movement against time.
+  // This takes the surveys' uncertainties.
+  end_point_uncertainty: F64?,
+
+  // The least-squares slope of movement against time, weighted by any uncertainties.
   trend: F64,
 
   // The trend's standard error, which takes three positions.
@@ -24,15 +27,19 @@ pub data Figures {
 }
 
 // The positions are oldest first, and no two share a date. Returns none if there aren't two.
-pub fn figures_of(positions: [Crossing]) -> Figures? {
+pub fn figures_of(positions: [Crossing], uncertainties: [F64]?) -> Figures? {
   [oldest, .., newest] = positions else return none
-  samples = positions.map(position => sample_of(position, oldest))
-  Sample { years, movement } = sample_of(newest, oldest)
+  samples = positions.map(position => sample_of(position, oldest, uncertainties))
+  Sample { years, movement, .. } = samples[samples.size - 1]
   (trend, trend_error) = fit_line(samples)
   Figures {
     net_movement: movement,
     envelope: envelope_of(positions),
     end_point_rate: movement / years,
+    end_point_uncertainty: uncertainties.map(metres => {
+      (first, last) = (metres[oldest.survey], metres[newest.survey])
+      (first * first + last * last).sqrt() / years
+    }),
     trend,
     trend_error,
   }
@@ -48,30 +55,37 @@ fn envelope_of(positions: [Crossing]) -> F64 {
   largest - smallest
 }
 
-// The time and the movement since the oldest position.
-data Sample { years: F64, movement: F64 }
+// The time and the movement since the oldest position, and how much it counts for in the trend.
+data Sample { years: F64, movement: F64, weight: F64 }
 
-fn sample_of(position: Crossing, oldest: Crossing) -> Sample {
+fn sample_of(position: Crossing, oldest: Crossing, uncertainties: [F64]?) -> Sample {
+  // Equal weights give the plain fit.
+  uncertainty = if uncertainties is some(metres) { metres[position.survey] } else { 1.0 }
   Sample {
     years: F64(position.date.day_number() - oldest.date.day_number()) / days_in_a_year,
     movement: oldest.distance - position.distance,
+    weight: 1.0 / (uncertainty * uncertainty),
   }
 }
 
 // Returns the slope and its standard error. The means are taken off before anything is squared,
 // since subtracting large sums would lose the digits of a close fit.
 fn fit_line(samples: [Sample]) -> (F64, F64?) {
-  total = F64(samples.size)
-  mean_years = samples.sum(sample => sample.years) / total
-  mean_movement = samples.sum(sample => sample.movement) / total
+  total = samples.sum(sample => sample.weight)
+  mean_years = samples.sum(sample => sample.weight * sample.years) / total
+  mean_movement = samples.sum(sample => sample.weight * sample.movement) / total
   centred = samples.map(sample => {
-    Sample { years: sample.years - mean_years, movement: sample.movement - mean_movement }
+    Sample { ..sample, years: sample.years - mean_years, movement: sample.movement - mean_movement }
   })
 
-  spread = centred.sum(sample => sample.years * sample.years)
-  slope = centred.sum(sample => sample.years * sample.movement) / spread
+  spread = centred.sum(sample => sample.weight * sample.years * sample.years)
+  slope = centred.sum(sample => sample.weight * sample.years * sample.movement) / spread
   if samples.size < 3 { return (slope, none) }
 
-  misfit = centred.sum(sample => (sample.movement - slope * sample.years).powi(2))
+  misfit = centred.sum(sample => {
+    residual = sample.movement - slope * sample.years
+    sample.weight * residual * residual
+  })
+
   (slope, (misfit / F64(samples.size - 2) / spread).sqrt())
 }

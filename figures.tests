@@ -6,7 +6,7 @@ fn figures_at(places: [(Int, F64)]) -> Figures {
     Crossing { survey, date: Date.from_day_number(places[survey].0), distance: places[survey].1 }
   })
 
-  figures_of(positions) else panic("there are two positions")
+  figures_of(positions, none) else panic("there are two positions")
 }
 
 test "a year is 365.25 days" {

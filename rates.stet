@@ -25,12 +25,14 @@ pub fn entries_for(
   kept: [Transect],
   warnings: [Warning],
   choice: Choice,
+  uncertainties: [F64]?,
 ) -> List<Entry> {
   kept.map(transect => {
     crossings = whole[transect.number].crossings
     warned = warned_dates(transect.number, warnings)
     (positions, left_out) = choose_positions(crossings, transect.length, warned, choice)
-    Entry { transect: transect.number, positions, left_out, figures: figures_of(positions) }
+    figures = figures_of(positions, uncertainties)
+    Entry { transect: transect.number, positions, left_out, figures }
   })
 }
 

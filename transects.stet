@@ -15,6 +15,7 @@ import ./segment { Segment }
 import ./smoothing { smooth }
 import ./survey
 import ./survey_index { SurveyIndex }
+import ./uncertainty { check_uncertainties }
 import ./untangling {
   are_as_cast, are_called_for, are_untangled, is_true_report, respect_priority, untangle,
 }
@@ -35,6 +36,7 @@ pub type LeftOut = positions.LeftOut
 pub type Omission = positions.Omission
 pub type Figures = figures.Figures
 pub type Entry = rates.Entry
+pub type UncertaintyError = uncertainty.UncertaintyError
 
 // Measured along the smoothed baseline, the gap between one origin and the next is within this of
 // the spacing.
@@ -153,17 +155,23 @@ pub fn cast(baseline: [Point], surveys: [Survey], settings: Settings) -> Casting
 
 // Casts as `cast` does, and gives the rate of shoreline change on each transect that it returns. A
 // Casting isn't enough to work these out from, as it doesn't say which crossings were trimmed away.
+//
+// Any uncertainties are in metres, with one for each survey, in the same order.
 pub fn cast_rates(
   baseline: [Point],
   surveys: [Survey],
   settings: Settings,
   choice: Choice = :nearest,
-) -> Rates fails CastError {
+  uncertainties: [F64]? = none,
+) -> Rates fails CastError | UncertaintyError {
   Baselines { drawn, smoothed } = baselines(baseline, settings)
+  if uncertainties is some(given) { check_uncertainties(given, surveys.size) }
+
   index = SurveyIndex.new(surveys)
   whole = cast_in_full(smoothed, index, settings)
   (kept, _) = untangle(whole)
-  Rates { entries: entries_for(whole, kept, warnings_for(kept, drawn, index), choice) }
+  entries = entries_for(whole, kept, warnings_for(kept, drawn, index), choice, uncertainties)
+  Rates { entries }
 }
 
 data Baselines { drawn: Polyline, smoothed: Polyline }

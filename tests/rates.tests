@@ -1,6 +1,8 @@
 // Checks the rates of change, as a user of the package would.
 
-import transects { Choice, Entry, Figures, LeftOut, Rates, Settings, Survey, cast, cast_rates }
+import transects {
+  Choice, Entry, Figures, LeftOut, Rates, Settings, Survey, UncertaintyError, cast, cast_rates,
+}
 import ../helpers { line, new_year }
 
 const straight = line([(0.0, 0.0), (100.0, 0.0)])
@@ -40,9 +42,25 @@ test "three positions give every figure" {
   for entry in cast_rates(straight, beach(), usual).entries {
     figures = figures_of(entry)
     expect figures.net_movement == -20.0 and figures.envelope == 24.0
-    expect figures.end_point_rate == -1.0
+    expect figures.end_point_rate == -1.0 and figures.end_point_uncertainty is none
     expect figures.trend.round_to(4) == -0.8947 and figures.trend_error?.round_to(4) == 0.9116
   }
+}
+
+test "an uncertain survey counts for less" {
+  rates = cast_rates(straight, beach(), usual, uncertainties: [1.0, 10.0, 2.0])
+  expect trends(rates) == [0.1873, 0.1873, 0.1873]
+  for entry in rates.entries {
+    figures = figures_of(entry)
+    expect figures.trend_error?.round_to(4) == 0.4472
+    expect figures.end_point_rate == -1.0 and figures.end_point_uncertainty?.round_to(4) == 0.5025
+  }
+}
+
+test "where surveys of one date overlap, the first one's uncertainty is used" {
+  surveys = [level(2000, 50.0), level(2020, 70.0), level(2020, each(69.999_999_5, 70.000_000_5))]
+  rates = cast_rates(straight, surveys, usual, each(Choice.all), [3.0, 4.0, 100.0])
+  expect rates.entries.all(entry => figures_of(entry).end_point_uncertainty == 0.25)
 }
 
 fn island() -> List<Survey> {
@@ -154,4 +172,40 @@ test "with no surveys, each transect still has an entry" {
   rates = cast_rates(straight, [], usual)
   expect rates.entries
     == List.filled_by(3, transect => Entry { transect, positions: [], left_out: [], figures: none })
+}
+
+test "the first uncertainty that's out of range is refused" {
+  bad = each(0.0, -1.0, 0.0099, 1000.1, F64.nan(), F64.infinity())
+  expect cast_rates(straight, beach(), usual, uncertainties: [
+    1.0,
+    bad,
+    2000.0,
+  ]) fails :uncertainty_out_of_range(1)
+  expect cast_rates(straight, beach(), usual, uncertainties: [0.01, 1000.0, 0.01]) succeeds
+}
+
+test "uncertainties that aren't one for each survey are refused" {
+  uncertainties = List.filled(each(0, 2, 4), each(1.0, 0.0))
+  expect cast_rates(
+    straight,
+    beach(),
+    usual,
+    :nearest,
+    uncertainties,
+  ) fails :not_one_for_each_survey
+  expect cast_rates(straight, [], usual, uncertainties: []) succeeds
+}
+
+test "a cast that's refused is reported ahead of the uncertainties" {
+  bad = List.filled(each(2, 3), 0.0)
+  there_and_back = line([(0.0, 0.0), (9.0, 0.0), (0.0, 0.0)])
+  expect cast_rates(there_and_back, beach(), usual, :nearest, bad) fails :baseline_smoothed_away
+  expect cast_rates([], beach(), usual, :nearest, bad) fails :out_of_range(:baseline_length)
+}
+
+test "a refusal of uncertainties says what's allowed" {
+  expect "{UncertaintyError.not_one_for_each_survey}"
+    == "there must be one uncertainty for each survey"
+  expect "{UncertaintyError.uncertainty_out_of_range(1)}"
+    == "the uncertainty of survey 1 must be from 0.01 to 1000 metres"
 }
