@@ -13,6 +13,7 @@ import ./positions
 import ./rates { entries_for }
 import ./segment { Segment }
 import ./smoothing { smooth }
+import ./summary { summarise }
 import ./survey
 import ./survey_index { SurveyIndex }
 import ./uncertainty { check_uncertainties }
@@ -36,6 +37,8 @@ pub type LeftOut = positions.LeftOut
 pub type Omission = positions.Omission
 pub type Figures = figures.Figures
 pub type Entry = rates.Entry
+pub type Summary = summary.Summary
+pub type Trend = summary.Trend
 pub type UncertaintyError = uncertainty.UncertaintyError
 
 // Measured along the smoothed baseline, the gap between one origin and the next is within this of
@@ -83,6 +86,7 @@ pub data Casting {
 pub data Rates {
   // One for each transect that `cast` returns, in the same order.
   entries: List<Entry>,
+  summary: Summary,
 }
 
 pub type Distance = spacing | length | smoothing | baseline_length
@@ -171,7 +175,7 @@ pub fn cast_rates(
   whole = cast_in_full(smoothed, index, settings)
   (kept, _) = untangle(whole)
   entries = entries_for(whole, kept, warnings_for(kept, drawn, index), choice, uncertainties)
-  Rates { entries }
+  Rates { entries, summary: summarise(entries, whole.size) }
 }
 
 data Baselines { drawn: Polyline, smoothed: Polyline }

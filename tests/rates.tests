@@ -1,7 +1,8 @@
 // Checks the rates of change, as a user of the package would.
 
 import transects {
-  Choice, Entry, Figures, LeftOut, Rates, Settings, Survey, UncertaintyError, cast, cast_rates,
+  Choice, Entry, Figures, LeftOut, Rates, Settings, Summary, Survey, Trend, UncertaintyError, cast,
+  cast_rates,
 }
 import ../helpers { line, new_year }
 
@@ -21,6 +22,15 @@ fn figures_of(entry: Entry) -> Figures { entry.figures else panic("it should hav
 
 fn trends(rates: Rates) -> List<F64?> {
   rates.entries.map(entry => entry.figures.map(figures => figures.trend.round_to(4)))
+}
+
+// How many are counted, set aside and retreating, and the mean trend to four places.
+fn tally(summary: Summary) -> (Int, Int, Int, F64?) {
+  (summary.counted, summary.set_aside, summary.retreating, summary.mean_trend?.round_to(4))
+}
+
+fn lowest(summary: Summary) -> (Int, F64)? {
+  summary.lowest_trend.map(trend => (trend.transect, trend.rate.round_to(4)))
 }
 
 fn beach() -> List<Survey> {
@@ -47,9 +57,21 @@ test "three positions give every figure" {
   }
 }
 
+test "the summary takes the first of the trends that tie for the lowest" {
+  summary = cast_rates(straight, beach(), usual).summary
+  expect tally(summary) == (3, 0, 3, -0.8947) and lowest(summary) == (0, -0.8947)
+}
+
+test "a trend has to be below -0.001 to be retreating" {
+  (before, after, retreating) = each((0.1, 0.0, 0), (0.0, 0.0, 0), (0.0, 0.02, 0), (0.0, 0.0201, 3))
+  summary = cast_rates(straight, [level(2000, before), level(2020, after)], usual).summary
+  expect summary.counted == 3 and summary.retreating == retreating
+}
+
 test "an uncertain survey counts for less" {
   rates = cast_rates(straight, beach(), usual, uncertainties: [1.0, 10.0, 2.0])
   expect trends(rates) == [0.1873, 0.1873, 0.1873]
+  expect tally(rates.summary) == (3, 0, 0, 0.1873)
   for entry in rates.entries {
     figures = figures_of(entry)
     expect figures.trend_error?.round_to(4) == 0.4472
@@ -98,6 +120,7 @@ test "a date that a transect doesn't cross is in neither list" {
   rates = cast_rates(straight, short_survey(), usual)
   expect positions_of(rates.entries[2]) == [(0, 50.0)] and rates.entries[2].left_out == []
   expect trends(rates) == [0.5, -0.5, none]
+  expect tally(rates.summary) == (2, 1, 1, 0.0) and lowest(rates.summary) == (1, -0.5)
 }
 
 const corner = line([(-130.0, 0.0), (0.0, 0.0), (0.0, 150.0)])
@@ -118,6 +141,7 @@ test "losing a crossing that wasn't chosen leaves nothing out" {
 
   rates = cast_rates(corner, headland(), unsmoothed)
   expect trends(rates) == [-0.3882, -0.3882, -0.3882]
+  expect tally(rates.summary) == (3, 0, 3, -0.3882)
   for entry in rates.entries {
     expect positions_of(entry) == [(0, 20.0), (1, 25.0), (2, 28.0)] and entry.left_out == []
   }
@@ -129,9 +153,10 @@ test "a date is left out if trimming took its chosen crossing" {
   expect rates.entries[1].left_out == [LeftOut { date: new_year(2008), reason: :trimming }]
   expect positions_of(rates.entries[2]) == [(0, 20.0), (3, 50.0), (2, 28.0)]
   expect trends(rates) == [-0.3882, -0.4, -0.2237]
+  expect tally(rates.summary) == (2, 1, 2, -0.3059) and lowest(rates.summary) == (0, -0.3882)
 }
 
-test "a dropped transect has no entry" {
+test "a dropped transect has no entry, and is set aside" {
   surveys = [
     along(2000, [(-40.0, 60.0), (-40.0, 80.0), (-10.0, 80.0)]),
     along(2020, [(-50.0, 60.0), (-50.0, 90.0), (-10.0, 90.0)]),
@@ -140,6 +165,7 @@ test "a dropped transect has no entry" {
   rates = cast_rates(corner, surveys, unsmoothed)
   expect rates.entries.map(entry => (entry.transect, entry.positions.size)) == [(0, 0), (2, 2)]
   expect trends(rates) == [none, -0.5]
+  expect tally(rates.summary) == (1, 2, 1, -0.5) and lowest(rates.summary) == (2, -0.5)
 }
 
 const tray = line([(0.0, 0.0), (0.0, -20.0), (100.0, -20.0), (100.0, 0.0)])
@@ -158,6 +184,7 @@ test "a date in the warning is left out, though the transect crosses it" {
     == [[], [LeftOut { date: new_year(1992), reason: :warning }], []]
   expect rates.entries.all(entry => positions_of(entry) == [(1, 50.0), (2, 70.0)])
   expect trends(rates) == [-1.0, -1.0, -1.0]
+  expect tally(rates.summary) == (2, 1, 2, -1.0)
 }
 
 test "a warning leaves out the whole date once, whether or not it's crossed" {
@@ -172,6 +199,7 @@ test "with no surveys, each transect still has an entry" {
   rates = cast_rates(straight, [], usual)
   expect rates.entries
     == List.filled_by(3, transect => Entry { transect, positions: [], left_out: [], figures: none })
+  expect tally(rates.summary) == (0, 3, 0, none) and rates.summary.lowest_trend is none
 }
 
 test "the first uncertainty that's out of range is refused" {
