@@ -13,6 +13,15 @@ pub type Omission = warning | trimming
 
 pub data LeftOut { date: Date, reason: Omission }
 
+LeftOut is Shown {
+  fn text(self) -> Text {
+    match @reason {
+      :warning => "{@date} because the transect's warning names it"
+      :trimming => "{@date} because trimming took away its crossing"
+    }
+  }
+}
+
 // Sorts a transect's dates into those with a position and those that are left out, oldest first.
 // The crossings are those that it had at full length, and `length` is what it was returned with.
 pub fn choose_positions(

@@ -19,6 +19,22 @@ pub data Entry {
   figures: Figures?,
 }
 
+Entry is Shown {
+  fn text(self) -> Text {
+    count = @positions.size.with_noun("position", "positions")
+    var sentence = match @figures {
+      some(figures) => "transect {@transect} has {figures}, from {count}"
+      none => "transect {@transect} has {count}, which is too few for a rate"
+    }
+
+    if not @left_out.is_empty() {
+      sentence += ", and leaves out {@left_out.map(omitted => "{omitted}").join(", and ")}"
+    }
+
+    sentence
+  }
+}
+
 // `whole` has every transect at full length, by number, and `kept` has those that are returned.
 pub fn entries_for(
   whole: [Transect],

@@ -1,5 +1,6 @@
 // Sums up the trends of the transects that have nothing wrong with them.
 
+import ./figures { rate_text }
 import ./rates { Entry }
 
 // A trend has to be below this to be a retreat, so that rounding doesn't make one of a still coast.
@@ -21,6 +22,20 @@ pub data Summary {
 
   // The first along the baseline, if several tie.
   lowest_trend: Trend?,
+}
+
+Summary is Shown {
+  fn text(self) -> Text {
+    counted = @counted.with_noun("transect is", "transects are")
+    var sentence = "{counted} counted and {@set_aside.with_commas()} set aside"
+    sentence += ", with {@retreating.with_commas()} retreating"
+    if @mean_trend is some(mean) and @lowest_trend is some(lowest) {
+      sentence += ", a mean trend of {rate_text(mean)}"
+      sentence += " and a lowest of {rate_text(lowest.rate)} at transect {lowest.transect}"
+    }
+
+    sentence
+  }
 }
 
 // `cast_count` is how many transects there were before any was dropped.

@@ -237,3 +237,37 @@ test "a refusal of uncertainties says what's allowed" {
   expect "{UncertaintyError.uncertainty_out_of_range(1)}"
     == "the uncertainty of survey 1 must be from 0.01 to 1000 metres"
 }
+
+test "an entry's sentence gives its figures, with units" {
+  expect "{cast_rates(straight, beach(), usual, uncertainties: [1.0, 10.0, 2.0]).entries[1]}"
+    == "transect 1 has a trend of 0.1873 m a year (standard error 0.4472 m a year), an end-point "
+      + "rate of -1.0000 m a year (uncertainty 0.5025 m a year), a net movement of -20.00 m and an "
+      + "envelope of 24.00 m, from 3 positions"
+  expect "{cast_rates(straight, short_survey(), usual).entries[2]}"
+    == "transect 2 has 1 position, which is too few for a rate"
+}
+
+test "an entry's sentence names the dates left out, and why" {
+  expect "{cast_rates(corner, headland(), unsmoothed, :farthest).entries[1]}"
+    == "transect 1 has a trend of -0.4000 m a year, an end-point rate of -0.4000 m a year, a net "
+      + "movement of -8.00 m and an envelope of 8.00 m, from 2 positions, and leaves out "
+      + "2008-01-01 because trimming took away its crossing"
+
+  behind = [1992, 1980].map(year => along(year, [(40.0, -9.0), (60.0, -9.0)]))
+  expect "{cast_rates(tray, behind, straightened).entries[1]}"
+    == "transect 1 has 0 positions, which is too few for a rate, and leaves out 1980-01-01 because "
+      + "the transect's warning names it, and 1992-01-01 because the transect's warning names it"
+}
+
+test "the summary prints as a sentence, with units" {
+  expect "{cast_rates(straight, short_survey(), usual).summary}"
+    == "2 transects are counted and 1 set aside, with 1 retreating, a mean trend of 0.0000 m a "
+      + "year and a lowest of -0.5000 m a year at transect 1"
+  expect "{cast_rates(straight, [], usual).summary}"
+    == "0 transects are counted and 3 set aside, with 0 retreating"
+}
+
+test "a figure that rounds to zero prints with no sign" {
+  rates = cast_rates(straight, [level(2000, 50.0), level(2020, 50.0001)], usual)
+  expect not "{rates.entries[0]} {rates.summary}".contains("-0")
+}
