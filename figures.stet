@@ -34,13 +34,14 @@ Figures is Shown {
     var end_point = "an end-point rate of {rate_text(@end_point_rate)}"
     if @end_point_uncertainty is some(rate) { end_point += " (uncertainty {rate_text(rate)})" }
 
-    net = "a net movement of {@net_movement.round_to(2).to_fixed(2)} m"
-    "{trend}, {end_point}, {net} and an envelope of {@envelope.to_fixed(2)} m"
+    net = "a net movement of {distance_text(@net_movement)}"
+    "{trend}, {end_point}, {net} and an envelope of {distance_text(@envelope)}"
   }
 }
 
-// It's rounded first, so that a tiny retreat doesn't print as -0.
+// These round first, so that a tiny retreat doesn't print as -0.
 pub fn rate_text(rate: F64) -> Text { "{rate.round_to(4).to_fixed(4)} m a year" }
+fn distance_text(distance: F64) -> Text { "{distance.round_to(2).to_fixed(2)} m" }
 
 // The positions are oldest first, and no two share a date. Returns none if there aren't two.
 pub fn figures_of(positions: [Crossing], uncertainties: [F64]?) -> Figures? {

@@ -24,3 +24,7 @@ test "a steady retreat keeps its digits, however late and far off it is" {
   expect figures.trend.is_near(-365.25 / 4.0, 1e-9)
   expect figures.trend_error is some(error) and error < 1e-9
 }
+
+test "a net movement and an envelope that are equal print alike" {
+  expect "{figures_at([(0, 2.675), (1, 0.0)])}".ends_with("of 2.68 m and an envelope of 2.68 m")
+}
