@@ -1,8 +1,8 @@
 // Casts along 500 km of winding coast, against 20 surveys with a point every 5 metres. The coast
-// runs diagonally, which is the worst case for bounding boxes.
+// runs diagonally, which is the worst case for bounding boxes. Then it asks for the rates.
 
 import time { Date }
-import transects { Point, Settings, Survey, cast }
+import transects { Point, Settings, Survey, cast, cast_rates }
 
 const coast_length = 500_000.0
 const survey_count = 20
@@ -30,5 +30,16 @@ fn main() -> u8 {
   Console.print("{casting.transects.size} transects in {Clock.monotonic() - started}")
   Console.print("{complete} cross every shoreline, {casting.adjustments.size} were adjusted")
 
-  if complete > 80_000 and not casting.adjustments.is_empty() { 0 } else { 1 }
+  if complete <= 80_000 or casting.adjustments.is_empty() { return 1 }
+
+  restarted = Clock.monotonic()
+  uncertainties = List.filled_by(survey_count, index => 1.0 + F64(index))
+  rates = cast_rates(coast(10_000, 0.0), surveys, settings, :farthest, uncertainties)
+  Console.print("{rates.entries.size} rates in {Clock.monotonic() - restarted}: {rates.summary}")
+
+  // The shoreline has gone inland by 5 m a year, and slanting transects see less of that.
+  is_plausible = rates.summary.retreating > 80_000
+    and rates.summary.mean_trend is some(mean)
+    and -5.0 < mean < -3.0
+  if rates.entries.size == casting.transects.size and is_plausible { 0 } else { 1 }
 }
