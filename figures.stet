@@ -25,6 +25,14 @@ pub data Figures {
   // The trend's standard error, which takes three positions.
   trend_error: F64?,
 }
+  where net_movement.is_finite()
+    and envelope.is_finite()
+    and end_point_rate.is_finite()
+    and trend.is_finite()
+    and is_absent_or_finite(end_point_uncertainty)
+    and is_absent_or_finite(trend_error)
+
+pub fn is_absent_or_finite(figure: F64?) -> Bool { figure?.is_finite() else true }
 
 Figures is Shown {
   fn text(self) -> Text {
@@ -45,6 +53,19 @@ fn distance_text(distance: F64) -> Text { "{distance.round_to(2).to_fixed(2)} m"
 
 // The positions are oldest first, and no two share a date. Returns none if there aren't two.
 pub fn figures_of(positions: [Crossing], uncertainties: [F64]?) -> Figures? {
+  proved require every position in positions { position.distance.is_finite() }
+
+  claim (result is none) == (positions.size < 2)
+  claim if result is some(figures) {
+    (oldest, newest) = (positions[0], positions[positions.size - 1])
+    years = F64(newest.date.day_number() - oldest.date.day_number()) / 365.25
+    figures.net_movement == oldest.distance - newest.distance
+      and figures.end_point_rate == figures.net_movement / years
+      and is_envelope(figures.envelope, positions)
+      and (figures.trend_error is none) == (positions.size == 2)
+      and (figures.end_point_uncertainty is none) == (uncertainties is none)
+  }
+
   [oldest, .., newest] = positions else return none
   samples = positions.map(position => sample_of(position, oldest, uncertainties))
   Sample { years, movement, .. } = samples[samples.size - 1]
@@ -63,13 +84,13 @@ pub fn figures_of(positions: [Crossing], uncertainties: [F64]?) -> Figures? {
 }
 
 fn envelope_of(positions: [Crossing]) -> F64 {
-  var smallest = positions[0].distance, largest = positions[0].distance
-  for position in positions {
-    smallest = min(smallest, position.distance)
-    largest = max(largest, position.distance)
-  }
+  proved require every position in positions { position.distance.is_finite() }
 
-  largest - smallest
+  claim is_envelope(result, positions)
+
+  nearest = positions.min_by(position => position.distance) else panic("there's a position")
+  farthest = positions.max_by(position => position.distance) else panic("there's a position")
+  farthest.distance - nearest.distance
 }
 
 // The time and the movement since the oldest position, and how much it counts for in the trend.
@@ -105,4 +126,13 @@ fn fit_line(samples: [Sample]) -> (F64, F64?) {
   })
 
   (slope, (misfit / F64(samples.size - 2) / spread).sqrt())
+}
+
+pub spec fn is_envelope(envelope: F64, positions: [Crossing]) -> Bool {
+  any near in positions {
+    any far in positions {
+      identical(envelope, far.distance - near.distance)
+        and every other in positions { near.distance <= other.distance <= far.distance }
+    }
+  }
 }

@@ -1,8 +1,10 @@
 // Chooses where each date's shoreline is on a transect, or leaves the date out.
 
+part proofs/positions
+
 import time { Date }
 import ./geometry { touching }
-import ./measuring { Crossing }
+import ./measuring { Crossing, is_in_date_order }
 
 // Which of a date's crossings is its position.
 pub type Choice = nearest | farthest
@@ -30,10 +32,44 @@ pub fn choose_positions(
   warned: Set<Date>,
   choice: Choice,
 ) -> (List<Crossing>, List<LeftOut>) {
+  proved require is_in_date_order(crossings), length.is_finite()
+  proved require every crossing in crossings { crossing.distance.is_finite() }
+
+  claim are_sorted_out(result.0, result.1, crossings, length, warned, choice)
+
   var positions = List<Crossing>()
   var left_out = warned.keys().map(date => LeftOut { date, reason: :warning })
-  for same_date in crossings.chunks_by(crossing => crossing.date) {
-    chosen = choose(same_date, choice)
+  candidates = one_for_each_date(crossings, choice)
+  for done, chosen in candidates {
+    invariant have_rising_dates(positions)
+    invariant every later in 0..left_out.size {
+      every earlier in 0..later { left_out[earlier].date != left_out[later].date }
+    }
+
+    invariant every position in positions {
+      position.distance <= length
+        and not warned.has(position.date)
+        and any earlier in candidates[..done] { identical(earlier, position) }
+    }
+
+    invariant every omitted in left_out {
+      match omitted.reason {
+        :warning => warned.has(omitted.date)
+        :trimming => not warned.has(omitted.date) and any earlier in candidates[..done] {
+          earlier.date == omitted.date and earlier.distance > length
+        }
+      }
+    }
+
+    invariant every date in warned {
+      any omitted in left_out { omitted.date == date }
+    }
+
+    invariant every earlier in candidates[..done] {
+      (any position in positions { position.date == earlier.date })
+        or any omitted in left_out { omitted.date == earlier.date }
+    }
+
     if warned.has(chosen.date) { continue }
     if chosen.distance <= length {
       positions.push(chosen)
@@ -45,8 +81,31 @@ pub fn choose_positions(
   (positions, left_out.sorted_by(omitted => omitted.date))
 }
 
+fn one_for_each_date(crossings: [Crossing], choice: Choice) -> List<Crossing> {
+  proved require is_in_date_order(crossings)
+  proved require every crossing in crossings { crossing.distance.is_finite() }
+
+  claim have_rising_dates(result)
+  claim every chosen in result {
+    chosen.distance.is_finite() and is_chosen(chosen, crossings, choice)
+  }
+
+  claim every crossing in crossings {
+    any chosen in result { chosen.date == crossing.date }
+  }
+
+  proof runs_are_dates(crossings)
+  crossings.chunks_by(crossing => crossing.date).map(same_date => choose(same_date, choice))
+}
+
 // Where surveys of one date overlap, rounding mustn't decide whose uncertainty is used.
 fn choose(same_date: [Crossing], choice: Choice) -> Crossing {
+  proved require every crossing in same_date {
+    crossing.distance.is_finite() and crossing.date == same_date[0].date
+  }
+
+  claim is_chosen(result, same_date, choice)
+
   found = match choice {
     :nearest => same_date.min_by(crossing => crossing.distance)
     :farthest => same_date.max_by(crossing => crossing.distance)
@@ -55,4 +114,75 @@ fn choose(same_date: [Crossing], choice: Choice) -> Crossing {
   extreme = found else panic("a date that was crossed has a crossing")
   tied = same_date.filter(crossing => (crossing.distance - extreme.distance).abs() <= touching)
   tied.min_by(crossing => crossing.survey) else panic("a crossing ties with itself")
+}
+
+// Each date that's crossed or warned of is in just one list, once, and for the true reason.
+pub spec fn are_sorted_out(
+  positions: [Crossing],
+  left_out: [LeftOut],
+  crossings: [Crossing],
+  length: F64,
+  warned: Set<Date>,
+  choice: Choice,
+) -> Bool {
+  have_rising_dates(positions)
+    and (every later in 0..left_out.size {
+      every earlier in 0..later { left_out[earlier].date < left_out[later].date }
+    })
+    and (every position in positions {
+      is_chosen(position, crossings, choice)
+        and position.distance <= length
+        and not warned.has(position.date)
+    })
+    and (every omitted in left_out { omitted.is_true(crossings, length, warned, choice) })
+    and (every date in warned {
+      any omitted in left_out { omitted.date == date }
+    })
+    and (every crossing in crossings {
+      (any position in positions { position.date == crossing.date })
+        or any omitted in left_out { omitted.date == crossing.date }
+    })
+    and every position in positions {
+      every omitted in left_out { position.date != omitted.date }
+    }
+}
+
+pub spec fn have_rising_dates(positions: [Crossing]) -> Bool {
+  every later in 0..positions.size {
+    every earlier in 0..later { positions[earlier].date < positions[later].date }
+  }
+}
+
+internal spec fn LeftOut.is_true(
+  self,
+  crossings: [Crossing],
+  length: F64,
+  warned: Set<Date>,
+  choice: Choice,
+) -> Bool {
+  match @reason {
+    :warning => warned.has(@date)
+    :trimming => not warned.has(@date) and any lost in crossings {
+      lost.date == @date and is_chosen(lost, crossings, choice) and lost.distance > length
+    }
+  }
+}
+
+// It's within a micrometre of its date's nearest or farthest crossing, and no earlier survey's is.
+pub spec fn is_chosen(position: Crossing, crossings: [Crossing], choice: Choice) -> Bool {
+  (any crossing in crossings { identical(crossing, position) }) and any extreme in crossings {
+    extreme.date == position.date
+      and (position.distance - extreme.distance).abs() <= 1e-6
+      and every other in crossings {
+        if other.date == position.date {
+          (if choice is :nearest {
+            extreme.distance <= other.distance
+          } else {
+            extreme.distance >= other.distance
+          })
+            and (position.survey <= other.survey
+              or not (other.distance - extreme.distance).abs() <= 1e-6)
+        }
+      }
+  }
 }

@@ -3,7 +3,7 @@
 import time { Date }
 import ./figures { Figures, figures_of }
 import ./measuring { Crossing, Transect }
-import ./positions { Choice, LeftOut, choose_positions }
+import ./positions { Choice, LeftOut, are_sorted_out, choose_positions }
 import ./warning { Warning }
 
 pub data Entry {
@@ -43,21 +43,113 @@ pub fn entries_for(
   choice: Choice,
   uncertainties: [F64]?,
 ) -> List<Entry> {
-  kept.map(transect => {
-    crossings = whole[transect.number].crossings
-    warned = warned_dates(transect.number, warnings)
-    (positions, left_out) = choose_positions(crossings, transect.length, warned, choice)
-    figures = figures_of(positions, uncertainties)
-    Entry { transect: transect.number, positions, left_out, figures }
-  })
+  proved require are_in_order(warnings)
+  proved require every transect in kept {
+    transect.number < whole.size
+      and whole[transect.number].is_well_formed()
+      and is_kept_of(transect, whole[transect.number])
+  }
+
+  claim are_true_entries(result, whole, kept, warnings, choice, uncertainties)
+  claim every i, entry in result { entry.rests_on(kept[i], warnings) }
+
+  kept.map(transect => entry_for(whole[transect.number], transect, warnings, choice, uncertainties))
 }
 
-// The warnings are in order along the baseline.
+fn entry_for(
+  whole: Transect,
+  kept: Transect,
+  warnings: [Warning],
+  choice: Choice,
+  uncertainties: [F64]?,
+) -> Entry {
+  proved require are_in_order(warnings), whole.is_well_formed(), is_kept_of(kept, whole)
+
+  claim result.transect == kept.number and result.rests_on(kept, warnings)
+  claim result.is_true_of(whole, kept, warnings, choice, uncertainties)
+
+  warned = warned_dates(kept.number, warnings)
+  (positions, left_out) = choose_positions(whole.crossings, kept.length, warned, choice)
+  Entry {
+    transect: kept.number,
+    positions,
+    left_out,
+    figures: figures_of(positions, uncertainties),
+  }
+}
+
 fn warned_dates(transect: Size, warnings: [Warning]) -> Set<Date> {
+  proved require are_in_order(warnings)
+
+  claim every date: Date { result.has(date) == is_warned_of(transect, date, warnings) }
+
   place = warnings.partition_point(warning => warning.transect < transect)
   if warnings.get(place) is some(warning) and warning.transect == transect {
     Set.of(warning.surveys.map(crossed => crossed.date))
   } else {
     Set()
+  }
+}
+
+pub spec fn are_in_order(warnings: [Warning]) -> Bool {
+  every later in 0..warnings.size {
+    every earlier in 0..later { warnings[earlier].transect < warnings[later].transect }
+  }
+}
+
+pub spec fn is_warned_of(transect: Size, date: Date, warnings: [Warning]) -> Bool {
+  any warning in warnings {
+    warning.transect == transect and any crossed in warning.surveys { crossed.date == date }
+  }
+}
+
+pub spec fn are_true_entries(
+  entries: [Entry],
+  whole: [Transect],
+  kept: [Transect],
+  warnings: [Warning],
+  choice: Choice,
+  uncertainties: [F64]?,
+) -> Bool {
+  entries.size == kept.size and every i, entry in entries {
+    entry.transect == kept[i].number
+      and entry.transect < whole.size
+      and entry.is_true_of(whole[entry.transect], kept[i], warnings, choice, uncertainties)
+  }
+}
+
+internal spec fn Entry.is_true_of(
+  self,
+  whole: Transect,
+  kept: Transect,
+  warnings: [Warning],
+  choice: Choice,
+  uncertainties: [F64]?,
+) -> Bool {
+  opaque
+  are_in_order(warnings)
+    and whole.is_well_formed()
+    and (every position in @positions { position.distance.is_finite() })
+    and are_sorted_out(
+      @positions,
+      @left_out,
+      whole.crossings,
+      kept.length,
+      warned_dates(kept.number, warnings),
+      choice,
+    )
+    and identical(@figures, figures_of(@positions, uncertainties))
+}
+
+pub spec fn is_kept_of(kept: Transect, whole: Transect) -> Bool {
+  identical(kept, whole) or kept.is_core_of(whole)
+}
+
+// Each position is a crossing that the returned transect still has, of a date that isn't in doubt.
+internal spec fn Entry.rests_on(self, kept: Transect, warnings: [Warning]) -> Bool {
+  opaque
+  every position in @positions {
+    (any crossing in kept.crossings { identical(crossing, position) })
+      and not is_warned_of(kept.number, position.date, warnings)
   }
 }

@@ -1,6 +1,8 @@
 // Sums up the trends of the transects that have nothing wrong with them.
 
-import ./figures { rate_text }
+part proofs/summary
+
+import ./figures { is_absent_or_finite, rate_text }
 import ./rates { Entry }
 
 // A trend has to be below this to be a retreat, so that rounding doesn't make one of a still coast.
@@ -22,7 +24,7 @@ pub data Summary {
 
   // The first along the baseline, if several tie.
   lowest_trend: Trend?,
-}
+} where is_absent_or_finite(mean_trend)
 
 Summary is Shown {
   fn text(self) -> Text {
@@ -40,7 +42,14 @@ Summary is Shown {
 
 // `cast_count` is how many transects there were before any was dropped.
 pub fn summarise(entries: [Entry], cast_count: Size) -> Summary {
+  proved require every later in 0..entries.size {
+    every earlier in 0..later { entries[earlier].transect < entries[later].transect }
+  }
+
+  claim result.is_true_of(entries, cast_count)
+
   trends = entries.filter_map(counted_trend)
+  proof counts_agree(entries)
   total = trends.sum(trend => trend.rate)
   Summary {
     counted: trends.size,
@@ -54,4 +63,37 @@ pub fn summarise(entries: [Entry], cast_count: Size) -> Summary {
 fn counted_trend(entry: Entry) -> Trend? {
   if not entry.left_out.is_empty() { return none }
   Trend { transect: entry.transect, rate: try entry.figures?.trend }
+}
+
+internal spec fn Summary.is_true_of(self, entries: [Entry], cast_count: Int) -> Bool {
+  @counted == entries.count(entry => is_counted(entry))
+    and @counted + @set_aside == cast_count
+    and @retreating == entries.count(
+      entry => is_counted(entry) and entry.figures is some(figures) and figures.trend < -0.001
+    )
+    and (@mean_trend is none) == (@counted == 0)
+    and (@lowest_trend is none) == (@counted == 0)
+    and if @lowest_trend is some(lowest) { is_first_lowest(lowest, entries) }
+}
+
+pub spec fn is_counted(entry: Entry) -> Bool {
+  entry.figures is not none and entry.left_out.size == 0
+}
+
+pub spec fn is_retreating(entry: Entry) -> Bool {
+  is_counted(entry) and entry.figures is some(figures) and figures.trend < -0.001
+}
+
+pub spec fn is_first_lowest(lowest: Trend, entries: [Entry]) -> Bool {
+  (any entry in entries {
+    is_counted(entry)
+      and entry.transect == lowest.transect
+      and entry.figures?.trend == some(lowest.rate)
+  })
+    and every entry in entries {
+      if is_counted(entry) and entry.figures is some(figures) {
+        lowest.rate < figures.trend
+          or (lowest.rate == figures.trend and lowest.transect <= entry.transect)
+      }
+    }
 }

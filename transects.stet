@@ -10,13 +10,13 @@ import ./geometry { largest_distance, touching }
 import ./measuring { is_in_date_order, lists_distances, measure }
 import ./polyline { Polyline, Position }
 import ./positions
-import ./rates { entries_for }
+import ./rates { are_true_entries, entries_for }
 import ./segment { Segment }
 import ./smoothing { smooth }
 import ./summary { summarise }
 import ./survey
 import ./survey_index { SurveyIndex }
-import ./uncertainty { check_uncertainties }
+import ./uncertainty { are_usable, check_uncertainties }
 import ./untangling {
   are_as_cast, are_called_for, are_untangled, is_true_report, respect_priority, untangle,
 }
@@ -168,6 +168,31 @@ pub fn cast_rates(
   choice: Choice = :nearest,
   uncertainties: [F64]? = none,
 ) -> Rates fails CastError | UncertaintyError {
+  // The entries go by what `cast` returns, and by the crossings before any was trimmed away.
+  claim if succeeds {
+    casting = cast(baseline, surveys, settings)
+    whole = cast_in_full(baselines(baseline, settings).smoothed, SurveyIndex.new(surveys), settings)
+    are_true_entries(
+      result.entries, whole, casting.transects, casting.warnings, choice, uncertainties,
+    ) and result.summary.is_true_of(result.entries, whole.size)
+  }
+
+  // No rate rests on a crossing that was trimmed away, or on a date that's in doubt.
+  claim if succeeds {
+    casting = cast(baseline, surveys, settings)
+    every i, entry in result.entries { entry.rests_on(casting.transects[i], casting.warnings) }
+  }
+
+  // The cast's own refusal comes first, and then only unusable uncertainties are refused.
+  claim if baselines(baseline, settings) fails problem { fails CastError(same) and same == problem }
+  claim if baselines(baseline, settings) succeeds {
+    fails == (uncertainties is some(given) and not are_usable(given, surveys.size))
+  }
+
+  claim if fails UncertaintyError(problem) {
+    uncertainties is some(given) and problem.is_true_of(given, surveys.size)
+  }
+
   Baselines { drawn, smoothed } = baselines(baseline, settings)
   if uncertainties is some(given) { check_uncertainties(given, surveys.size) }
 

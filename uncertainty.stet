@@ -19,6 +19,9 @@ UncertaintyError is Shown {
 }
 
 pub fn check_uncertainties(uncertainties: [F64], survey_count: Size) {
+  claim succeeds == are_usable(uncertainties, survey_count)
+  claim if fails problem { problem.is_true_of(uncertainties, survey_count) }
+
   if uncertainties.size != survey_count { fail UncertaintyError.not_one_for_each_survey }
   if uncertainties.find_where(metres => not is_in_range(metres)) is some(survey) {
     fail UncertaintyError.uncertainty_out_of_range(survey)
@@ -27,3 +30,20 @@ pub fn check_uncertainties(uncertainties: [F64], survey_count: Size) {
 
 // This is false of NaN.
 fn is_in_range(metres: F64) -> Bool { smallest_uncertainty <= metres <= largest_uncertainty }
+
+pub spec fn are_usable(uncertainties: [F64], survey_count: Int) -> Bool {
+  uncertainties.size == survey_count and every metres in uncertainties { 0.01 <= metres <= 1000.0 }
+}
+
+internal spec fn UncertaintyError.is_true_of(
+  self,
+  uncertainties: [F64],
+  survey_count: Int,
+) -> Bool {
+  match self {
+    :not_one_for_each_survey => uncertainties.size != survey_count
+    :uncertainty_out_of_range(survey) => survey < uncertainties.size == survey_count
+      and not 0.01 <= uncertainties[survey] <= 1000.0
+      and every earlier in 0..survey { 0.01 <= uncertainties[earlier] <= 1000.0 }
+  }
+}
