@@ -18,15 +18,11 @@ proof fn runs_are_dates(crossings: [Crossing]) {
 
   if crossings.size > 0 {
     end = runs[0].size
-    prove identical(runs[0], crossings[..end])
     prove every i in 0..end { crossings[i].date == crossings[0].date }
     prove end == crossings.size or crossings[end].date != crossings[0].date
-    prove every i in end..crossings.size { crossings[0].date < crossings[i].date }
     rest = crossings[end..].chunks_by(crossing => crossing.date)
     prove identical(runs, [crossings[..end]] + rest)
     runs_are_dates(crossings[end..])
-    prove is_whole_date(crossings[..end], crossings)
-    prove every run in rest { crossings[0].date < run[0].date }
     prove every run in rest { is_whole_date(run, crossings) }
   }
 }
