@@ -1,5 +1,5 @@
 # transects
-A Stet package for measuring shoreline change. It smooths a hand-drawn offshore baseline, casts transects at right angles to it at a fixed spacing, and gives the distance at which each one crosses each dated shoreline. Transects that would cross each other too soon are trimmed or dropped, and listed with the reason.
+A Stet package for measuring shoreline change. It smooths a hand-drawn offshore baseline, casts transects at right angles to it at a fixed spacing, and gives the distance at which each one crosses each dated shoreline. Transects that would cross each other too soon are trimmed or dropped, and listed with the reason. It also gives the [rate of change](#rates-of-change) on each transect.
 
 Add it to your program with `stet add PATH/TO/THIS/FOLDER coast/transects`.
 
@@ -63,6 +63,53 @@ A transect has a warning if the straight line from its origin to the nearest pla
 
 Two transects conflict if they'd cross before the farthest shoreline of either. The one whose farthest shoreline is nearer has priority, but one that's already past its own farthest shoreline always gives way. The one that gives way is trimmed back to its last shoreline before the conflict, or dropped if there's none.
 
+## Rates of change
+`cast_rates` takes what `cast` does, and gives an entry for each returned transect, in order, and a summary. Use it rather than working rates out from `crossings`, which don't show whether trimming took away the one that you want.
+
+```stet
+import time { Date }
+import coast/transects { Point, Settings, Survey, cast_rates }
+
+fn level(year: Int, y: F64) -> Survey {
+  date = Date.of(year, 1, 1) else panic("a valid date")
+  Survey.open(date, [Point { x: -10.0, y }, Point { x: 110.0, y }])
+}
+
+fn main() {
+  baseline = [Point { x: 0.0, y: 0.0 }, Point { x: 100.0, y: 0.0 }]
+  surveys = [level(2000, 50.0), level(2008, 74.0), level(2020, 70.0)]
+  settings = Settings { spacing: 50.0, length: 200.0, shore: :left }
+  rates = cast_rates(baseline, surveys, settings, uncertainties: [10.0, 2.0, 1.0])
+  Console.print("{rates.summary}")
+  for entry in rates.entries { Console.print("{entry}") }
+}
+```
+
+Its output begins:
+
+    3 transects are counted and 0 set aside, with 0 retreating, a mean trend of 0.1873 m a year and a lowest of 0.1873 m a year at transect 0
+    transect 0 has a trend of 0.1873 m a year (standard error 0.4472 m a year), an end-point rate of -1.0000 m a year (uncertainty 0.5025 m a year), a net movement of -20.00 m and an envelope of 24.00 m, from 3 positions
+
+Surveys that share a date are one shoreline, and restricted ones count like any other. A date's position is its nearest crossing on the transect at full length, or its farthest with `choice: :farthest`. If several are within a micrometre of that one, the first survey in your list gives it. **Where a survey has a gap on the near shore, its nearest crossing may be the far shore, and nothing notices.**
+
+An entry has the `transect`'s number, and these:
+- `positions`, oldest first, each with its `survey`, `date` and `distance`.
+- `left_out`, oldest first, each a `date` that has no position, and its `reason`. That's `:warning` if the transect's warning names a survey of that date, whether or not the transect crosses it. Otherwise it's `:trimming`, if trimming took away the chosen crossing. Any other date that the transect didn't cross is in neither list.
+- `figures`, which is none unless there are two positions. Movement toward the baseline is positive, so **retreat is negative**. Rates are in metres a year, of 365.25 days.
+
+| Figure | Meaning |
+|-|-|
+| `net_movement` | From the oldest position to the newest. |
+| `envelope` | The largest distance less the smallest. |
+| `end_point_rate` | The net movement over the years between those two dates. |
+| `end_point_uncertainty` | The root of the sum of the squares of those two surveys' uncertainties, over the years between. It's none without `uncertainties`. |
+| `trend` | The least-squares slope of movement against time. |
+| `trend_error` | The trend's standard error, from the residuals on n − 2 degrees of freedom. It's none unless there are three positions. |
+
+`uncertainties` is optional, and has one for each survey, from 0.01 to 1,000 m. The trend and its standard error then weight each position by one over the square of its survey's uncertainty. Other uncertainties are refused with an `UncertaintyError`, unless a `CastError` comes first.
+
+The `summary` counts only the transects that have a trend and no date left out. It has how many are `counted`, how many are `set_aside`, including the dropped ones, and how many counted trends are below -0.001, as `retreating`. Their `mean_trend`, and the `lowest_trend` with its `transect` and `rate`, are none if none is counted. The first transect wins a tie for the lowest.
+
 ## What's checked
 **Proved** of `cast`, for every call that returns:
 - No returned transect crosses another before the other's farthest shoreline.
@@ -76,6 +123,16 @@ Two transects conflict if they'd cross before the farthest shoreline of either. 
 - A warning holds the transect's number and origin, and the position and date of each survey that the line meets, and nothing else. It lists each survey once, by date and then by position.
 - It's refused for too many spacings just when the settings and the baseline are in range, and the drawn baseline is over a million spacings long by more than a micrometre.
 - Whether a call is refused, and why, doesn't depend on the surveys.
+
+**Proved** of `cast_rates`, for every call that returns:
+- There's an entry for each transect that `cast` returns, in the same order.
+- Each position is the one that the rule chooses from the transect's crossings at full length. The returned transect still has that crossing, and its warning doesn't name that date.
+- Each date that the transect crossed at full length, or that its warning names, is either used once or left out once, with the true reason. No other date is listed, and both lists are oldest first.
+- An entry's figures are worked out from its listed positions and the uncertainties alone, and each is absent just when it should be. The net movement, the envelope and the end-point rate follow their definitions.
+- The summary's three counts and its lowest trend are true of the entries, and it has a mean just when a transect is counted.
+- A cast's refusal comes first. Otherwise it's refused just when the uncertainties aren't one for each survey or one is out of range, and it names the first of those.
+
+The values of the trend, its standard error, the end-point rate's uncertainty and the mean trend are only tested, by examples and against a fit that uses other formulas. That every figure is finite is checked on every call, which would panic otherwise, and is tested at the ends of the ranges of dates, distances and uncertainties.
 
 **Proved** of surveys:
 - One is accepted just when it has at least two points, all within range.
@@ -96,4 +153,4 @@ The code that seals and measures a shoreline does see its points. It can't log o
 
 **Only tested,** by examples, against separately written geometry on generated coasts, and against plain models of trimming and of the warnings: the smoothing; that origins lie on the smoothed baseline, at right angles, and turn evenly round a bend; that no crossing is listed twice; the far end of a shoreline that runs along a transect; the order of crossings with one date; that the conflict which is named is the first; the wording of messages; and that a valid baseline and settings are accepted.
 
-test/long_coast.stet casts 115,000 transects against two million surveyed points, in about 2 seconds and 550 MB. It takes about as long with any `length`, or with the shorelines in thousands of pieces, which test/costly_inputs.stet checks on a shorter coast. test/many_warnings.stet gives 49,000 warnings on a baseline of half a million points, also in about 2 seconds. test/most_transects.stet casts the 1,000,001 that are allowed, with no surveys, in about a second and 300 MB. Memory also grows with the crossings, so nearly a million on the long coast take 30 seconds and 3.7 GB.
+test/long_coast.stet casts 115,000 transects against two million surveyed points, in about 2 seconds and 550 MB. Asking for their rates instead takes about as long, and 700 MB. A cast takes about as long with any `length`, or with the shorelines in thousands of pieces, which test/costly_inputs.stet checks on a shorter coast. test/many_warnings.stet gives 49,000 warnings on a baseline of half a million points, also in about 2 seconds. test/most_transects.stet casts the 1,000,001 that are allowed, with no surveys, in about a second and 300 MB. Memory also grows with the crossings, so nearly a million on the long coast take 30 seconds and 3.7 GB.
