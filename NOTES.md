@@ -1,12 +1,12 @@
 # Notes
 
 ## Open questions
-None.
+- **May a restricted survey's positions have slants?** The ticket on slants says to give each position one, but SPEC.md and rule 3 let only distances out of a restricted survey. A slant gives the direction of a surveyed edge, so the slants on each side of a corner can fix that surveyed point exactly. Until you say that the agreements allow it, those positions have no slant, and no sentence gives one for them. So a transect that only grazes restricted shorelines isn't pointed out.
 
 ## Rules that must always hold
 1. Every transect starts on the smoothed baseline, at a right angle to it, one spacing along it from the one before, to within a millimetre. On a ring, the gap from the last to the first is from a half to one and a half spacings.
 2. No two transects that I get back cross before the farthest shoreline that either reaches.
-3. A restricted survey's points never appear in a result or a message. Only distances along transects come out, and they're exact. A warning gives nothing of a restricted survey but its position in my list and its date.
+3. A restricted survey's points never appear in a result or a message. Only distances along transects come out, and they're exact. So its positions have no slant. A warning gives nothing of a restricted survey but its position in my list and its date.
 4. The distances on each transect are listed in order of survey date.
 5. Every place where a returned transect crosses a shoreline is listed, and nothing else is.
 6. No transect is shortened or left out unless I'm told why, and the neighbour that's named really is in its way.
@@ -16,6 +16,8 @@ None.
 10. Every position in a cast's rates is the one that the transect would have given untrimmed, and none is of a date in its warning.
 11. Every date that a returned transect crossed at full length is either used once or left out once, with the true reason.
 12. Every figure comes from the listed positions alone, and is a finite number.
+13. A slant is from 0 to 90 degrees. Apart from rounding, it's the same whichever way round a survey's points are listed.
+14. A slant is only for me to judge by. No distance, date left out, figure or summary depends on one.
 
 ## Other rules
 - An open baseline keeps its drawn ends. One that ends where it began is a ring, and is smoothed all the way round.
@@ -36,3 +38,6 @@ None.
 - Two trends only tie for the lowest if they're exactly equal, so the summary's lowest is never above a counted entry's. Where a whole coast moves alike, rounding may choose the transect.
 - Of the refusals of rates, the cast's own comes first, then uncertainties that aren't one for each survey, and then the first that's out of range. An empty list counts as uncertainties given. Each is checked, even if no transect crosses its survey.
 - Sentences give rates to four places and distances to two. One that rounds to zero has no minus sign.
+- A position's slant is the largest among the edges of its own survey that touch the transect within a micrometre of it, along the transect at full length. Another survey of the same date doesn't count.
+- Only a point that's exactly repeated makes no edge. Two that differ at all make one, however short.
+- An entry's sentence ends with its greatest slant if that rounds to more than 45 degrees. A half rounds up, so that's from 45.5.
