@@ -16,6 +16,10 @@ pub fn is_drawable(origin: Point, direction: Point, length: F64) -> Bool {
 // Part of a segment, as distances from its origin. It's one place unless a line runs along it.
 pub data Stretch { near: F64, far: F64 }
 
+// Degrees between a segment and the perpendicular to a line: 0 if they meet squarely, and 90 if the
+// line runs along the segment.
+pub type Slant = F64 where 0.0 <= it <= 90.0
+
 pub fn Segment.end(self) -> Point {
   claim not result.has_nan()
 
@@ -71,6 +75,13 @@ fn Segment.contact_if_endless(self, a: Point, b: Point) -> Stretch? {
       only_at(along_a + (along_b - along_a) * (left_a / (left_a - left_b)))
     }
   }
+}
+
+// Its slant to the straight line between two different points.
+pub fn Segment.slant_to(self, a: Point, b: Point) -> Slant {
+  span = b - a
+  (ahead, across) = (@direction.dot(span), @direction.turned_left().dot(span))
+  ahead.abs().atan2(across.abs()).to_degrees()
 }
 
 fn only_at(distance: F64) -> Stretch { Stretch { near: distance, far: distance } }

@@ -7,7 +7,7 @@ import time { Date }
 import ./bounds { Bounds }
 import ./bounds_tree { BoundsTree }
 import ./geometry { Point, largest_distance, touching }
-import ./segment { Segment, Stretch, passes_what_covers, passes_what_it_touches }
+import ./segment { Segment, Slant, Stretch, passes_what_covers, passes_what_it_touches }
 
 // What's sealed can't be printed, traced, compared, encoded or passed to a port.
 sealed Restricted
@@ -107,6 +107,17 @@ internal fn Survey.distances_along(self, segment: Segment) -> List<F64> {
   }
 }
 
+// The largest slant of the edges that touch the segment at that distance along it, if any do.
+//
+// A restricted survey gives none. A slant isn't a distance, and those of two edges that meet could
+// fix the surveyed point between them.
+internal fn Survey.slant_at(self, segment: Segment, distance: F64) -> Slant? {
+  match @access {
+    :open(shoreline) => shoreline.slant_at(segment, distance)
+    :restricted(_) => none
+  }
+}
+
 fn Shoreline.through(points: [Point]) -> Shoreline {
   claim fails == not is_shoreline(points)
   claim if succeeds { identical(result.points, points) }
@@ -171,6 +182,17 @@ fn Shoreline.contacts(self, segment: Segment) -> List<Stretch> {
   }
 
   contacts
+}
+
+fn Shoreline.slant_at(self, segment: Segment, distance: F64) -> Slant? {
+  slants = @edges.along(segment).filter_map(edge => {
+    (a, b) = (@points[edge], @points[edge + 1])
+    contact = try segment.contact(a, b)
+    is_there = contact.near - touching <= distance <= contact.far + touching
+    if is_there and a != b { segment.slant_to(a, b) } else { none }
+  })
+
+  slants.max()
 }
 
 // Joins the stretches that touch, so that a point that two edges share is counted once.

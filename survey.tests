@@ -78,6 +78,46 @@ test "the distances agree with solving for each edge" (sketch: Sketch, turn: Cel
   }
 }
 
+// To four places. Also checks that it's the same with the points listed backward.
+fn slant(pairs: [(F64, F64)], distance: F64) -> F64? {
+  found = Survey.open(new_year(2020), line(pairs)).slant_at(northward, distance)
+  backward = Survey.open(new_year(2020), line(pairs).reversed()).slant_at(northward, distance)
+  expect backward == found
+  found?.round_to(4)
+}
+
+test "a slant runs from 0 for a square meeting to 90 along the segment, and has no sign" {
+  expect slant([(-10.0, 20.0), (10.0, 20.0)], 20.0) == 0.0
+  expect slant([(-10.0, 10.0), (10.0, 30.0)], 20.0) == 45.0
+  expect slant([(-10.0, 30.0), (10.0, 10.0)], 20.0) == 45.0
+  expect slant([(0.0, 20.0), (0.0, 40.0)], each(20.0, 40.0)) == 90.0
+}
+
+test "a slant is the largest of the edges that touch within a micrometre" {
+  expect slant([(-10.0, 20.0), (0.0, 20.0), (3.0, 24.0)], 20.0) == 53.1301
+
+  // A level edge at 20, and then a slanting one that comes back just before or beyond it.
+  (gap, expected) = each((0.9e-6, 45.0), (1.1e-6, 0.0))
+  y = 20.0 + gap * each(1.0, -1.0)
+  expect slant([(-9.0, 20.0), (9.0, 20.0), (9.0, y + 9.0), (-9.0, y - 9.0)], 20.0) == expected
+}
+
+test "an edge that stops over a micrometre to one side has no say in the slant" {
+  (x, expected) = each((0.9e-6, 90.0), (1.1e-6, 0.0))
+  expect slant([(-9.0, 20.0), (x, 20.0), (x, 30.0)], 20.0) == expected
+}
+
+test "a repeated point makes no edge, but the shortest step does" {
+  expect slant([(0.0, 20.0), (0.0, 20.0), (-0.0, 20.0)], 20.0) is none
+  expect slant([(0.0, 20.0), (0.0, 20.0), (4.0, 23.0)], 20.0) == 36.8699
+  expect slant([(0.0, 0.0), (4e-300, 3e-300)], 0.0) == 36.8699
+}
+
+test "a restricted survey has no slant" {
+  points = line([(-10.0, 10.0), (10.0, 30.0)])
+  expect Survey.restricted(new_year(2020), points).slant_at(northward, 20.0) is none
+}
+
 test "only an open survey gives its points back" {
   points = line([(1.0, 2.0), (3.0, 4.0)])
   expect Survey.open(new_year(2020), points).points() == points
