@@ -4,13 +4,30 @@ import time { Date }
 import ./figures { Figures, figures_of }
 import ./measuring { Crossing, Transect }
 import ./positions { Choice, LeftOut, are_sorted_out, choose_positions }
+import ./segment { Slant }
+import ./survey { Survey }
 import ./warning { Warning }
+
+// Where a date's shoreline is on a transect, and how squarely the transect meets it there.
+pub data Position {
+  // These are as in the crossing that was chosen.
+  survey: Size,
+  date: Date,
+  distance: F64,
+
+  // A restricted survey has none, and nor does one whose points are all the same.
+  slant: Slant?,
+}
+
+internal fn Position.crossing(self) -> Crossing {
+  Crossing { survey: @survey, date: @date, distance: @distance }
+}
 
 pub data Entry {
   transect: Size,
 
-  // The chosen crossing of each date that's used, oldest first.
-  positions: List<Crossing>,
+  // One for each date that's used, oldest first.
+  positions: List<Position>,
 
   // Oldest first. A date that's neither crossed nor in the warning is in neither list.
   left_out: List<LeftOut>,
@@ -39,6 +56,7 @@ Entry is Shown {
 pub fn entries_for(
   whole: [Transect],
   kept: [Transect],
+  surveys: [Survey],
   warnings: [Warning],
   choice: Choice,
   uncertainties: [F64]?,
@@ -53,12 +71,15 @@ pub fn entries_for(
   claim are_true_entries(result, whole, kept, warnings, choice, uncertainties)
   claim every i, entry in result { entry.rests_on(kept[i], warnings) }
 
-  kept.map(transect => entry_for(whole[transect.number], transect, warnings, choice, uncertainties))
+  kept.map(transect => {
+    entry_for(whole[transect.number], transect, surveys, warnings, choice, uncertainties)
+  })
 }
 
 fn entry_for(
   whole: Transect,
   kept: Transect,
+  surveys: [Survey],
   warnings: [Warning],
   choice: Choice,
   uncertainties: [F64]?,
@@ -69,13 +90,18 @@ fn entry_for(
   claim result.is_true_of(whole, kept, warnings, choice, uncertainties)
 
   warned = warned_dates(kept.number, warnings)
-  (positions, left_out) = choose_positions(whole.crossings, kept.length, warned, choice)
+  (chosen, left_out) = choose_positions(whole.crossings, kept.length, warned, choice)
   Entry {
     transect: kept.number,
-    positions,
+    positions: chosen.map(crossing => position_at(crossing, whole, surveys)),
     left_out,
-    figures: figures_of(positions, uncertainties),
+    figures: figures_of(chosen, uncertainties),
   }
+}
+
+fn position_at(crossing: Crossing, whole: Transect, surveys: [Survey]) -> Position {
+  Crossing { survey, date, distance } = crossing
+  Position { survey, date, distance, slant: surveys[survey].slant_at(whole.segment(), distance) }
 }
 
 fn warned_dates(transect: Size, warnings: [Warning]) -> Set<Date> {
@@ -127,18 +153,19 @@ internal spec fn Entry.is_true_of(
   uncertainties: [F64]?,
 ) -> Bool {
   opaque
+  chosen = @positions.map(position => position.crossing())
   are_in_order(warnings)
     and whole.is_well_formed()
-    and (every position in @positions { position.distance.is_finite() })
+    and (every crossing in chosen { crossing.distance.is_finite() })
     and are_sorted_out(
-      @positions,
+      chosen,
       @left_out,
       whole.crossings,
       kept.length,
       warned_dates(kept.number, warnings),
       choice,
     )
-    and identical(@figures, figures_of(@positions, uncertainties))
+    and identical(@figures, figures_of(chosen, uncertainties))
 }
 
 pub spec fn is_kept_of(kept: Transect, whole: Transect) -> Bool {
@@ -149,7 +176,7 @@ pub spec fn is_kept_of(kept: Transect, whole: Transect) -> Bool {
 internal spec fn Entry.rests_on(self, kept: Transect, warnings: [Warning]) -> Bool {
   opaque
   every position in @positions {
-    (any crossing in kept.crossings { identical(crossing, position) })
+    (any crossing in kept.crossings { identical(crossing, position.crossing()) })
       and not is_warned_of(kept.number, position.date, warnings)
   }
 }

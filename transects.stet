@@ -8,7 +8,7 @@ pub module
 import ./figures
 import ./geometry { largest_distance, touching }
 import ./measuring { is_in_date_order, lists_distances, measure }
-import ./polyline { Polyline, Position }
+import ./polyline { Polyline }
 import ./positions
 import ./rates { are_true_entries, entries_for }
 import ./segment { Segment }
@@ -36,6 +36,8 @@ pub type Choice = positions.Choice
 pub type LeftOut = positions.LeftOut
 pub type Omission = positions.Omission
 pub type Figures = figures.Figures
+pub type Slant = segment.Slant
+pub type Position = rates.Position
 pub type Entry = rates.Entry
 pub type Summary = summary.Summary
 pub type Trend = summary.Trend
@@ -199,7 +201,8 @@ pub fn cast_rates(
   index = SurveyIndex.new(surveys)
   whole = cast_in_full(smoothed, index, settings)
   (kept, _) = untangle(whole)
-  entries = entries_for(whole, kept, warnings_for(kept, drawn, index), choice, uncertainties)
+  warnings = warnings_for(kept, drawn, index)
+  entries = entries_for(whole, kept, surveys, warnings, choice, uncertainties)
   Rates { entries, summary: summarise(entries, whole.size) }
 }
 
@@ -317,7 +320,7 @@ spec fn are_in_range(baseline: [Point], settings: Settings) -> Bool {
 
 // It starts its number of spacings along the baseline, and points a quarter turn toward the shore.
 spec fn is_placed(number: Size, segment: Segment, baseline: Polyline, settings: Settings) -> Bool {
-  Position { point, heading } = baseline.at(F64(number) * settings.spacing)
+  polyline.Position { point, heading } = baseline.at(F64(number) * settings.spacing)
   shoreward = match settings.shore {
     :left => Point { x: 0.0 - heading.y, y: heading.x }
     :right => Point { x: heading.y, y: 0.0 - heading.x }

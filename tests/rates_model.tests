@@ -118,7 +118,11 @@ fn checked_rates(
       }
     }
 
-    expect rates.entries[i].positions == positions and rates.entries[i].left_out == left_out
+    used = rates.entries[i].positions.map(position => {
+      Crossing { survey: position.survey, date: position.date, distance: position.distance }
+    })
+
+    expect used == positions and rates.entries[i].left_out == left_out
     expect_figures(rates.entries[i], uncertainties)
   }
 
