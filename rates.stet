@@ -8,6 +8,9 @@ import ./segment { Slant }
 import ./survey { Survey }
 import ./warning { Warning }
 
+// An entry's sentence gives its greatest slant if that rounds to more than this many degrees.
+const notable_slant = 45.0
+
 // Where a date's shoreline is on a transect, and how squarely the transect meets it there.
 pub data Position {
   // These are as in the crossing that was chosen.
@@ -46,6 +49,11 @@ Entry is Shown {
 
     if not @left_out.is_empty() {
       sentence += ", and leaves out {@left_out.map(omitted => "{omitted}").join(", and ")}"
+    }
+
+    greatest = @positions.filter_map(position => position.slant).max()
+    if greatest?.round() is some(degrees) and degrees > notable_slant {
+      sentence += ", and meets a shoreline at a slant of {degrees} degrees"
     }
 
     sentence

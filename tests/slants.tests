@@ -19,10 +19,16 @@ fn distances(rates: Rates) -> List<List<F64>> {
   rates.entries.map(entry => entry.positions.map(position => position.distance.round_to(4)))
 }
 
+// What each entry's sentence says after "a slant of", if it mentions one.
+fn mentions(rates: Rates) -> List<Text?> {
+  rates.entries.map(entry => "{entry}".cut_text("a slant of ").1.map(rest => copy rest))
+}
+
 test "each position has a slant, whichever way round its survey runs" {
   points = each([(-10.0, 36.0), (60.0, 64.0)], [(60.0, 64.0), (-10.0, 36.0)])
   rates = cast_rates(straight, [level(2000), along(2020, points)], usual)
   expect slants(rates) == [[0.0, 21.8014], [0.0, 21.8014], [0.0]]
+  expect mentions(rates) == [none, none, none]
 }
 
 const steep = [(-10.0, 20.0), (60.0, 160.0)]
@@ -30,6 +36,7 @@ const steep = [(-10.0, 20.0), (60.0, 160.0)]
 test "a steep slant changes no rate, and sets no transect aside" {
   rates = cast_rates(straight, [level(2000), along(2020, steep)], usual)
   expect slants(rates) == [[0.0, 63.4349], [0.0, 63.4349], [0.0]]
+  expect mentions(rates) == ["63 degrees", "63 degrees", none]
   expect rates.summary.counted == 2
   expect rates.summary.lowest_trend.map(it => (it.transect, it.rate.round_to(4))) == (1, -4.5)
 }
@@ -38,6 +45,7 @@ test "a corner has the larger of its edges' slants, even if its point is repeate
   bent = along(2000, [(-10.0, 50.0), (50.0, 50.0), (50.0, 50.0), (110.0, 130.0)])
   rates = cast_rates(straight, [bent], usual)
   expect slants(rates) == [[0.0], [53.1301], [53.1301]]
+  expect mentions(rates) == [none, "53 degrees", "53 degrees"]
 }
 
 test "a shoreline that runs along a transect has a slant of 90 at both ends" {
@@ -61,6 +69,7 @@ test "a survey whose points are all the same has no slant, and is still used" {
   rates = cast_rates(straight, surveys, usual)
   expect distances(rates)[1] == [60.0, 70.0] and slants(rates)[1] == [45.0, none]
   expect rates.entries[1].figures?.trend.round_to(4) == -0.5
+  expect mentions(rates) == [none, none, none]
 }
 
 test "a slant goes by the transect's direction, and not by the map's" {
@@ -79,6 +88,7 @@ test "another survey of the same date has no say in a position's slant" {
 test "a restricted survey's positions have no slant, and are still used" {
   rates = cast_rates(straight, [level(2000), Survey.restricted(new_year(2020), line(steep))], usual)
   expect slants(rates) == [[0.0, none], [0.0, none], [0.0]]
+    and mentions(rates) == [none, none, none]
   expect rates.summary == cast_rates(straight, [level(2000), along(2020, steep)], usual).summary
 }
 
@@ -88,4 +98,36 @@ test "restricted shorelines with the same distances can't be told apart by their
   flat = line([(0.0, 50.0), (100.0, 50.0)])
   expect cast_rates(straight, [Survey.restricted(new_year(2000), peaked)], usual)
     == cast_rates(straight, [Survey.restricted(new_year(2000), flat)], usual)
+}
+
+// It crosses transect 1 at 60, and no other.
+fn tilted(year: Int, degrees: F64) -> Survey {
+  (x, y) = (10.0 * degrees.to_radians().cos(), 10.0 * degrees.to_radians().sin())
+  along(year, [(50.0 - x, 60.0 - y), (50.0 + x, 60.0 + y)])
+}
+
+test "a sentence gives a slant only if it's over 45 once it's rounded" {
+  expect mentions(cast_rates(straight, [tilted(2000, 45.499)], usual))[1] is none
+  expect mentions(cast_rates(straight, [tilted(2000, 45.501)], usual))[1] == "46 degrees"
+  expect mentions(cast_rates(straight, [tilted(2000, 89.6)], usual))[1] == "90 degrees"
+}
+
+test "a sentence gives the greatest of the slants that its positions have" {
+  hidden = Survey.restricted(new_year(1990), line([(49.0, 0.0), (51.0, 100.0)]))
+  surveys = [hidden, tilted(2000, 50.0), tilted(2010, -70.0), tilted(2020, 60.0)]
+  expect mentions(cast_rates(straight, surveys, usual)) == [none, "70 degrees", none]
+}
+
+test "a slant ends the sentence, with or without a rate" {
+  expect "{cast_rates(straight, [level(2000), along(2020, steep)], usual).entries[1]}"
+    == "transect 1 has a trend of -4.5000 m a year, an end-point rate of -4.5000 m a year, a net "
+      + "movement of -90.00 m and an envelope of 90.00 m, from 2 positions, and meets a shoreline "
+      + "at a slant of 63 degrees"
+
+  // Transect 1 starts across the survey of 1992, so its slant of 80 isn't given.
+  tray = line([(0.0, 0.0), (0.0, -20.0), (100.0, -20.0), (100.0, 0.0)])
+  surveys = [along(1992, [(40.0, -9.0), (60.0, -9.0)]), tilted(1992, 80.0), tilted(2000, 50.0)]
+  expect "{cast_rates(tray, surveys, Settings { ..usual, smoothing: 1e6 }).entries[1]}"
+    == "transect 1 has 1 position, which is too few for a rate, and leaves out 1992-01-01 because "
+      + "the transect's warning names it, and meets a shoreline at a slant of 50 degrees"
 }
