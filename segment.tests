@@ -56,6 +56,18 @@ test "segments on a small grid meet just where exact geometry says, at any size 
   }
 }
 
+test "a slant stays in range when a line is all but along a segment, or all but square to it" {
+  for turn in 0..360 {
+    direction = point(F64(turn).to_radians().cos(), F64(turn).to_radians().sin())
+    segment = Segment { origin: point(0.0, 0.0), direction, length: 1.0 }
+    for halvings in 30..90 {
+      (ahead, left, tiny) = (direction * 1e8, direction.turned_left() * 1e8, 0.5.powi(halvings))
+      expect 89.999_999 < segment.slant_to(segment.origin, ahead + left * tiny) <= 90.0
+      expect 0.0 <= segment.slant_to(segment.origin, left + ahead * tiny) < 1e-6
+    }
+  }
+}
+
 test "a segment with no length meets only what passes through it" {
   speck = drawn((1, 1), (1, 1), point(0.0, 0.0), 1.0)
   expect speck.distance_to(drawn((0, 2), (2, 0), point(0.0, 0.0), 1.0)) is some(it) and it == 0.0

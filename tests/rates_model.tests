@@ -4,10 +4,10 @@
 import random
 import time { Date }
 import transects {
-  Choice, Crossing, Entry, Figures, LeftOut, Point, Rates, Settings, Survey, Transect, Trend, cast,
-  cast_rates,
+  Choice, Crossing, Entry, Figures, LeftOut, Point, Position, Rates, Settings, Survey, Transect,
+  Trend, cast, cast_rates,
 }
-import ../helpers { Sketch, line, new_year, point, sketched }
+import ../helpers { Sketch, distance_to_line, line, new_year, point, sketched }
 
 // A transect that's cast by itself has no neighbour to give way to.
 fn untrimmed(transect: Transect, surveys: [Survey], length: F64) -> List<Crossing> {
@@ -68,6 +68,26 @@ fn expect_figures(entry: Entry, uncertainties: [F64]?) {
   expect is_close(figures.trend_error, error)
 }
 
+// Tries every edge, and goes by the cosine rule. That keeps only half its digits near 90 degrees.
+fn expect_slants(entry: Entry, transect: Transect, surveys: [Survey]) {
+  for position in entry.positions {
+    place = transect.origin + transect.direction * position.distance
+    points = surveys[position.survey].points() else []
+    var slants = List<F64>()
+    for i in 1..points.size {
+      span = points[i] - points[i - 1]
+      if span.length() == 0.0 or distance_to_line(place, points[i - 1..i + 1]) > 1e-6 { continue }
+      cosine = 1.0 - (span / span.length() - transect.direction).length().powi(2) / 2.0
+      slants.push((90.0 - cosine.clamp(-1.0, 1.0).acos().to_degrees()).abs())
+    }
+
+    match slants.max() {
+      some(largest) => expect position.slant is some(slant) and slant.is_near(largest, 1e-5)
+      none => expect position.slant is none
+    }
+  }
+}
+
 fn expect_summed_up(rates: Rates, dropped: Int) {
   var trends = List<Trend>(), set_aside = dropped
   for entry in rates.entries {
@@ -124,6 +144,7 @@ fn checked_rates(
 
     expect used == positions and rates.entries[i].left_out == left_out
     expect_figures(rates.entries[i], uncertainties)
+    expect_slants(rates.entries[i], transect, surveys)
   }
 
   expect_summed_up(rates, casting.adjustments.count(adjustment => adjustment.action is :dropped))
@@ -140,6 +161,36 @@ test "the rates follow the rules for lines on a grid" (baseline: Sketch, a: Sket
     .map(((year, points)) => Survey.restricted(new_year(year), points))
   settings = Settings { spacing: 10.0, length: 90.0, shore: :left, smoothing: each(0.01, 15.0) }
   _ = checked_rates(sketched(baseline), surveys, settings, each(Choice.all), none)
+}
+
+test "slants on a grid follow the rules, and change nothing else" (
+  baseline: Sketch,
+  shore: Sketch,
+) {
+  if baseline.all(cell => cell == baseline[0]) or shore.size < 2 { return }
+  (drawn, date, choice) = (sketched(baseline), new_year(2010), each(Choice.all))
+  settings = Settings { spacing: 10.0, length: 90.0, shore: :left, smoothing: each(0.01, 15.0) }
+  [forward, backward, hidden] = [
+    Survey.open(date, sketched(shore)),
+    Survey.open(date, sketched(shore).reversed()),
+    Survey.restricted(date, sketched(shore)),
+  ].map(survey => {
+    checked_rates(drawn, [Survey.open(new_year(2000), frame), survey], settings, choice, none)
+  }) else panic("there are three")
+
+  expect hidden.summary == forward.summary
+  for i, entry in forward.entries {
+    positions =
+      entry.positions.map(it => if it.survey == 1 { Position { ..it, slant: none } } else { it })
+    expect hidden.entries[i] == Entry { ..entry, positions }
+
+    // If two transects' shorelines are equally far, rounding may have the other one give way.
+    other = backward.entries.first_where(it => it.transect == entry.transect) else continue
+    for position in entry.positions {
+      same = other.positions.first_where(it => it.date == position.date) else continue
+      expect same.slant == position.slant
+    }
+  }
 }
 
 // A long, thin island, which the transects cross from both sides.
