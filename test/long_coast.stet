@@ -1,11 +1,13 @@
 // Casts along 500 km of winding coast, against 20 surveys with a point every 5 metres. The coast
-// runs diagonally, which is the worst case for bounding boxes. Then it asks for the rates.
+// runs diagonally, which is the worst case for bounding boxes. Then it asks for the rates, and
+// again with open surveys, which have slants.
 
 import time { Date }
-import transects { Point, Settings, Survey, cast, cast_rates }
+import transects { Point, Rates, Settings, Survey, cast, cast_rates }
 
 const coast_length = 500_000.0
 const survey_count = 20
+const settings = Settings { spacing: 5.0, length: 1000.0, shore: :left, smoothing: 250.0 }
 
 fn coast(point_count: Int, inland: F64) -> List<Point> {
   List.filled_by(point_count + 1, i => {
@@ -16,14 +18,24 @@ fn coast(point_count: Int, inland: F64) -> List<Point> {
   })
 }
 
-fn main() -> u8 {
-  var surveys = List<Survey>()
-  for index in 0..survey_count {
+fn yearly_surveys(are_open: Bool) -> List<Survey> {
+  List.filled_by(survey_count, index => {
     date = Date.of(2020 - index, 6, 1) else panic("a valid date")
-    surveys.push(Survey.restricted(date, coast(100_000, 500.0 - 5.0 * F64(index))))
-  }
+    points = coast(100_000, 500.0 - 5.0 * F64(index))
+    if are_open { Survey.open(date, points) } else { Survey.restricted(date, points) }
+  })
+}
 
-  settings = Settings { spacing: 5.0, length: 1000.0, shore: :left, smoothing: 250.0 }
+fn timed_rates(surveys: [Survey]) -> Rates {
+  started = Clock.monotonic()
+  uncertainties = List.filled_by(survey_count, index => 1.0 + F64(index))
+  rates = cast_rates(coast(10_000, 0.0), surveys, settings, :farthest, uncertainties)
+  Console.print("{rates.entries.size} rates in {Clock.monotonic() - started}: {rates.summary}")
+  rates
+}
+
+fn main() -> u8 {
+  surveys = yearly_surveys(are_open: false)
   started = Clock.monotonic()
   casting = cast(coast(10_000, 0.0), surveys, settings)
   complete = casting.transects.count(transect => transect.crossings.size >= survey_count)
@@ -32,14 +44,16 @@ fn main() -> u8 {
 
   if complete <= 80_000 or casting.adjustments.is_empty() { return 1 }
 
-  restarted = Clock.monotonic()
-  uncertainties = List.filled_by(survey_count, index => 1.0 + F64(index))
-  rates = cast_rates(coast(10_000, 0.0), surveys, settings, :farthest, uncertainties)
-  Console.print("{rates.entries.size} rates in {Clock.monotonic() - restarted}: {rates.summary}")
+  rates = timed_rates(surveys)
 
   // The shoreline has gone inland by 5 m a year, and slanting transects see less of that.
   is_plausible = rates.summary.retreating > 80_000
     and rates.summary.mean_trend is some(mean)
     and -5.0 < mean < -3.0
-  if rates.entries.size == casting.transects.size and is_plausible { 0 } else { 1 }
+  if rates.entries.size != casting.transects.size or not is_plausible { return 1 }
+
+  open = timed_rates(yearly_surveys(are_open: true))
+  has_slants =
+    open.entries.all(entry => entry.positions.all(position => position.slant is not none))
+  if has_slants and open.summary == rates.summary { 0 } else { 1 }
 }
