@@ -5,7 +5,7 @@ import ./figures { Figures, figures_of }
 import ./measuring { Crossing, Transect }
 import ./positions { Choice, LeftOut, are_sorted_out, choose_positions }
 import ./segment { Slant }
-import ./survey { Survey }
+import ./survey { Survey, is_largest_slant }
 import ./warning { Warning }
 
 // An entry's sentence gives its greatest slant if that rounds to more than this many degrees.
@@ -20,10 +20,6 @@ pub data Position {
 
   // A restricted survey has none, and nor does one whose points are all the same.
   slant: Slant?,
-}
-
-internal fn Position.crossing(self) -> Crossing {
-  Crossing { survey: @survey, date: @date, distance: @distance }
 }
 
 pub data Entry {
@@ -78,6 +74,7 @@ pub fn entries_for(
 
   claim are_true_entries(result, whole, kept, warnings, choice, uncertainties)
   claim every i, entry in result { entry.rests_on(kept[i], warnings) }
+  claim every i, entry in result { entry.has_true_slants(whole[kept[i].number], surveys) }
 
   kept.map(transect => {
     entry_for(whole[transect.number], transect, surveys, warnings, choice, uncertainties)
@@ -96,6 +93,7 @@ fn entry_for(
 
   claim result.transect == kept.number and result.rests_on(kept, warnings)
   claim result.is_true_of(whole, kept, warnings, choice, uncertainties)
+  claim result.has_true_slants(whole, surveys)
 
   warned = warned_dates(kept.number, warnings)
   (chosen, left_out) = choose_positions(whole.crossings, kept.length, warned, choice)
@@ -176,6 +174,10 @@ internal spec fn Entry.is_true_of(
     and identical(@figures, figures_of(chosen, uncertainties))
 }
 
+internal spec fn Position.crossing(self) -> Crossing {
+  Crossing { survey: @survey, date: @date, distance: @distance }
+}
+
 pub spec fn is_kept_of(kept: Transect, whole: Transect) -> Bool {
   identical(kept, whole) or kept.is_core_of(whole)
 }
@@ -186,5 +188,15 @@ internal spec fn Entry.rests_on(self, kept: Transect, warnings: [Warning]) -> Bo
   every position in @positions {
     (any crossing in kept.crossings { identical(crossing, position.crossing()) })
       and not is_warned_of(kept.number, position.date, warnings)
+  }
+}
+
+// Each slant is that of the position's own survey, where the transect at full length meets it.
+internal spec fn Entry.has_true_slants(self, whole: Transect, surveys: [Survey]) -> Bool {
+  every position in @positions {
+    position.survey < surveys.size and match surveys[position.survey].points() {
+      some(points) => is_largest_slant(position.slant, whole.segment(), position.distance, points)
+      none => position.slant is none
+    }
   }
 }

@@ -77,8 +77,8 @@ fn Segment.contact_if_endless(self, a: Point, b: Point) -> Stretch? {
   }
 }
 
-// Its slant to the straight line between two different points.
-pub fn Segment.slant_to(self, a: Point, b: Point) -> Slant {
+// Its slant, in degrees, to the straight line between two different points.
+pub fn Segment.slant_to(self, a: Point, b: Point) -> F64 {
   span = b - a
   (ahead, across) = (@direction.dot(span), @direction.turned_left().dot(span))
   ahead.abs().atan2(across.abs()).to_degrees()

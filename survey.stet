@@ -112,6 +112,9 @@ internal fn Survey.distances_along(self, segment: Segment) -> List<F64> {
 // A restricted survey gives none. A slant isn't a distance, and those of two edges that meet could
 // fix the surveyed point between them.
 internal fn Survey.slant_at(self, segment: Segment, distance: F64) -> Slant? {
+  claim if @is_restricted() { result is none }
+  claim if @points() is some(points) { is_largest_slant(result, segment, distance, points) }
+
   match @access {
     :open(shoreline) => shoreline.slant_at(segment, distance)
     :restricted(_) => none
@@ -185,14 +188,31 @@ fn Shoreline.contacts(self, segment: Segment) -> List<Stretch> {
 }
 
 fn Shoreline.slant_at(self, segment: Segment, distance: F64) -> Slant? {
-  slants = @edges.along(segment).filter_map(edge => {
-    (a, b) = (@points[edge], @points[edge + 1])
-    contact = try segment.contact(a, b)
-    is_there = contact.near - touching <= distance <= contact.far + touching
-    if is_there and a != b { segment.slant_to(a, b) } else { none }
-  })
+  claim is_largest_slant(result, segment, distance, @points)
 
-  slants.max()
+  nearby = @edges.along(segment)
+  prove every edge in 0..@points.size - 1 {
+    if is_edge_at(segment, distance, @points, edge) { nearby.has(edge) }
+  } by {
+    passes_what_it_touches(segment, @points[edge], @points[edge + 1])
+  }
+
+  var largest: Slant? = none
+  for done, edge in nearby {
+    invariant if largest is some(slant) { is_a_slant(slant, segment, distance, @points) }
+    invariant every other in nearby[..done] {
+      is_no_less(largest, segment, distance, @points, other)
+    }
+
+    (a, b) = (@points[edge], @points[edge + 1])
+    contact = segment.contact(a, b) else continue
+    if a != b and contact.near - touching <= distance <= contact.far + touching {
+      slant: Slant = segment.slant_to(a, b)
+      largest = max(largest else slant, slant)
+    }
+  }
+
+  largest
 }
 
 // Joins the stretches that touch, so that a point that two edges share is counted once.
@@ -245,6 +265,45 @@ pub spec fn are_meetings(distances: [F64], segment: Segment, points: [Point]) ->
           }
       }
     }
+}
+
+// It's the slant of an edge that's at that distance, and no other's is larger. It's none just when
+// there's no such edge.
+pub spec fn is_largest_slant(
+  slant: Slant?,
+  segment: Segment,
+  distance: F64,
+  points: [Point],
+) -> Bool {
+  (if slant is some(largest) { is_a_slant(largest, segment, distance, points) })
+    and every edge in 0..points.size - 1 { is_no_less(slant, segment, distance, points, edge) }
+}
+
+pub spec fn is_a_slant(slant: F64, segment: Segment, distance: F64, points: [Point]) -> Bool {
+  any edge in 0..points.size - 1 {
+    is_edge_at(segment, distance, points, edge)
+      and slant == segment.slant_to(points[edge], points[edge + 1])
+  }
+}
+
+pub spec fn is_no_less(
+  slant: Slant?,
+  segment: Segment,
+  distance: F64,
+  points: [Point],
+  edge: Int,
+) -> Bool {
+  if is_edge_at(segment, distance, points, edge) {
+    slant is some(largest) and segment.slant_to(points[edge], points[edge + 1]) <= largest
+  }
+}
+
+// It joins two different points, and meets the segment within a micrometre of that distance.
+pub spec fn is_edge_at(segment: Segment, distance: F64, points: [Point], edge: Int) -> Bool {
+  is_nearby(segment, points, edge)
+    and points[edge] != points[edge + 1]
+    and contact_with(segment, points, edge) is some(contact)
+    and contact.near - 1e-6 <= distance <= contact.far + 1e-6
 }
 
 pub spec fn contact_with(segment: Segment, points: [Point], edge: Int) -> Stretch? {

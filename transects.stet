@@ -185,6 +185,21 @@ pub fn cast_rates(
     every i, entry in result.entries { entry.rests_on(casting.transects[i], casting.warnings) }
   }
 
+  // Each slant is the largest of the edges at its position.
+  claim if succeeds {
+    whole = cast_in_full(baselines(baseline, settings).smoothed, SurveyIndex.new(surveys), settings)
+    every entry in result.entries { entry.has_true_slants(whole[entry.transect], surveys) }
+  }
+
+  // No slant gives away the direction of a restricted survey's edge.
+  claim if succeeds {
+    every entry in result.entries {
+      every position in entry.positions {
+        position.slant is none or not surveys[position.survey].is_restricted()
+      }
+    }
+  }
+
   // The cast's own refusal comes first, and then only unusable uncertainties are refused.
   claim if baselines(baseline, settings) fails problem { fails CastError(same) and same == problem }
   claim if baselines(baseline, settings) succeeds {
