@@ -90,10 +90,10 @@ Its output begins:
     3 transects are counted and 0 set aside, with 0 retreating, a mean trend of 0.1873 m a year and a lowest of 0.1873 m a year at transect 0
     transect 0 has a trend of 0.1873 m a year (standard error 0.4472 m a year), an end-point rate of -1.0000 m a year (uncertainty 0.5025 m a year), a net movement of -20.00 m and an envelope of 24.00 m, from 3 positions
 
-Surveys that share a date are one shoreline, and restricted ones count like any other. A date's position is its nearest crossing on the transect at full length, or its farthest with `choice: :farthest`. If several are within a micrometre of that one, the first survey in your list gives it. **Where a survey has a gap on the near shore, its nearest crossing may be the far shore, and nothing notices.**
+Surveys that share a date are one shoreline, and restricted ones count like any other, except that they give no slant. A date's position is its nearest crossing on the transect at full length, or its farthest with `choice: :farthest`. If several are within a micrometre of that one, the first survey in your list gives it. **Where a survey has a gap on the near shore, its nearest crossing may be the far shore, and nothing notices.**
 
 An entry has the `transect`'s number, and these:
-- `positions`, oldest first, each with its `survey`, `date` and `distance`.
+- `positions`, oldest first, each with its `survey`, `date`, `distance` and [`slant`](#slant).
 - `left_out`, oldest first, each a `date` that has no position, and its `reason`. That's `:warning` if the transect's warning names a survey of that date, whether or not the transect crosses it. Otherwise it's `:trimming`, if trimming took away the chosen crossing. Any other date that the transect didn't cross is in neither list.
 - `figures`, which is none unless there are two positions. Movement toward the baseline is positive, so **retreat is negative**. Rates are in metres a year, of 365.25 days.
 
@@ -109,6 +109,17 @@ An entry has the `transect`'s number, and these:
 `uncertainties` is optional, and has one for each survey, from 0.01 to 1,000 m. The trend and its standard error then weight each position by one over the square of its survey's uncertainty. Other uncertainties are refused with an `UncertaintyError`, unless a `CastError` comes first.
 
 The `summary` counts only the transects that have a trend and no date left out. It has how many are `counted`, how many are `set_aside`, including the dropped ones, and how many counted trends are below -0.001, as `retreating`. Their `mean_trend`, and the `lowest_trend` with its `transect` and `rate`, are none if none is counted. The first transect wins a tie for the lowest.
+
+### Slant
+A position's `slant` is the angle in degrees between the transect and the perpendicular to the edge that it meets there, where an edge joins two successive points of the position's survey. It's 0 where they meet squarely and 90 where the shoreline runs along the transect, and has no sign. If several edges of that survey touch the transect there, to within a micrometre, as at a corner, it's the largest of their slants. A repeated point makes no edge, so a survey whose points are all the same gives no slant.
+
+A transect that meets a shoreline at a slant overstates its movement: **at 60 degrees it shows about twice the true movement.** So the rounded tip of an island can look like an erosion hot spot. The slant is only for you to judge by. No rate is corrected for it, no date is left out and no transect is set aside.
+
+If an entry's greatest slant rounds to more than 45 degrees, its sentence ends by giving it:
+
+    transect 1 has 1 position, which is too few for a rate, and meets a shoreline at a slant of 53 degrees
+
+**A restricted survey's positions have no slant,** since the slants on each side of a corner could fix that surveyed point. So a sentence that gives no slant doesn't show that the transect met a restricted shoreline squarely.
 
 ## What's checked
 **Proved** of `cast`, for every call that returns:
@@ -128,11 +139,14 @@ The `summary` counts only the transects that have a trend and no date left out. 
 - There's an entry for each transect that `cast` returns, in the same order.
 - Each position is the one that the rule chooses from the transect's crossings at full length. The returned transect still has that crossing, and its warning doesn't name that date.
 - Each date that the transect crossed at full length, or that its warning names, is either used once or left out once, with the true reason. No other date is listed, and both lists are oldest first.
-- An entry's figures are worked out from its listed positions and the uncertainties alone, and each is absent just when it should be. The net movement, the envelope and the end-point rate follow their definitions.
+- A position of an open survey has the largest slant among that survey's edges that meet the transect within a micrometre of it, and has none just when there's no such edge. A position of a restricted survey has none.
+- An entry's figures are worked out from its listed positions, without their slants, and the uncertainties alone, and each is absent just when it should be. The net movement, the envelope and the end-point rate follow their definitions.
 - The summary's three counts and its lowest trend are true of the entries, and it has a mean just when a transect is counted.
 - A cast's refusal comes first. Otherwise it's refused just when the uncertainties aren't one for each survey or one is out of range, and it names the first of those.
 
 The values of the trend, its standard error, the end-point rate's uncertainty and the mean trend are only tested, by examples and against a fit that uses other formulas. That every figure is finite is checked on every call, which would panic otherwise, and is tested at the ends of the ranges of dates, distances and uncertainties.
+
+The angle to one edge is only tested, by examples and against another formula, and so is that reversing a survey's points doesn't change a slant. That a slant is from 0 to 90 is checked on every call, which would panic otherwise, and is tested close to both ends.
 
 **Proved** of surveys:
 - One is accepted just when it has at least two points, all within range.
@@ -153,4 +167,4 @@ The code that seals and measures a shoreline does see its points. It can't log o
 
 **Only tested,** by examples, against separately written geometry on generated coasts, and against plain models of trimming and of the warnings: the smoothing; that origins lie on the smoothed baseline, at right angles, and turn evenly round a bend; that no crossing is listed twice; the far end of a shoreline that runs along a transect; the order of crossings with one date; that the conflict which is named is the first; the wording of messages; and that a valid baseline and settings are accepted.
 
-test/long_coast.stet casts 115,000 transects against two million surveyed points, in about 2 seconds and 550 MB. Asking for their rates instead takes about as long, and 700 MB. A cast takes about as long with any `length`, or with the shorelines in thousands of pieces, which test/costly_inputs.stet checks on a shorter coast. test/many_warnings.stet gives 49,000 warnings on a baseline of half a million points, also in about 2 seconds. test/most_transects.stet casts the 1,000,001 that are allowed, with no surveys, in about a second and 300 MB. Memory also grows with the crossings, so nearly a million on the long coast take 30 seconds and 3.7 GB.
+test/long_coast.stet casts 115,000 transects against two million surveyed points, in about 2 seconds and 550 MB. Asking for their rates instead takes about as long, or a third longer if the surveys are open and so have slants, and 700 MB. A cast takes about as long with any `length`, or with the shorelines in thousands of pieces, which test/costly_inputs.stet checks on a shorter coast. test/many_warnings.stet gives 49,000 warnings on a baseline of half a million points, also in about 2 seconds. test/most_transects.stet casts the 1,000,001 that are allowed, with no surveys, in about a second and 300 MB. Memory also grows with the crossings, so nearly a million on the long coast take 30 seconds and 3.7 GB.
