@@ -125,24 +125,25 @@ If an entry's greatest slant rounds to more than 45 degrees, its sentence ends b
 **Proved** of `cast`, for every call that returns:
 - No returned transect crosses another before the other's farthest shoreline.
 - Each transect's crossings are in order of date.
-- Each transect either comes back just as it was cast, or has exactly one adjustment, whose origin, action, new length and count of lost crossings are right. A trimmed one ends at a shoreline, and keeps every crossing up to there. Both lists are in order along the baseline.
-- The neighbour that an adjustment names is returned, and is met at the stated distance, before its own farthest shoreline. No crossing that's more than a micrometre short of there is lost.
-- A transect only loses a crossing if one that has priority is in its way by then, to within a micrometre.
-- Before trimming, each crossing is a place where the transect meets an edge of that survey, and has the survey's date. Each edge that it meets has a crossing, unless it just carries on from a nearer meeting.
-- Transects are cast at the given length, toward the given side, at distances along the smoothed baseline that are a spacing apart to within `spacing_tolerance`, until there's no room for another. On a ring, they stop at least half a spacing short of the first.
-- A returned transect has one warning if the line from its origin back to the drawn baseline meets a survey, and there are no other warnings. They're in order along the baseline.
+- Each transect either comes back just as it was cast, or has exactly one adjustment, whose origin, action, new length and count of lost crossings are right. A trimmed one ends at a shoreline, and keeps every crossing up to there.
+- The transects, the adjustments and the warnings are each in order along the baseline.
+- The neighbour that an adjustment names is returned. The transect would have met it at the stated distance, before the neighbour's farthest shoreline, and loses no crossing that's more than a micrometre short of there.
+- A transect only loses a crossing if one that has priority is in its way by that distance, to within a micrometre. Priority goes by the distances as computed, so rounding can choose between two shorelines that are equally far.
+- Before trimming, each crossing is a place where the transect meets an edge of that survey, and has the survey's date. Each edge that it meets has a crossing, unless that meeting joins on to a nearer one, as where a shoreline runs along the transect.
+- Transects are cast at the given length, toward the given side. Their distances along the smoothed baseline are a spacing apart, to within `spacing_tolerance`, and go on until there's no room for another. On a ring, they stop at least half a spacing short of the first.
+- A returned transect has one warning if the line from its origin back to the drawn baseline meets a survey, and there are no other warnings.
 - A warning holds the transect's number and origin, and the position and date of each survey that the line meets, and nothing else. It lists each survey once, by date and then by position.
-- It's refused for too many spacings just when the settings and the baseline are in range, and the drawn baseline is over a million spacings long by more than a micrometre.
+- A call is refused for too many spacings just when the settings and the baseline are in range, and the drawn baseline is over a million spacings long by more than a micrometre.
 - Whether a call is refused, and why, doesn't depend on the surveys.
 
 **Proved** of `cast_rates`, for every call that returns:
 - There's an entry for each transect that `cast` returns, in the same order.
-- Each position is the one that the rule chooses from the transect's crossings at full length. The returned transect still has that crossing, and its warning doesn't name that date.
+- Each position is its date's nearest or farthest crossing at full length, as you chose, with the first survey winning a tie within a micrometre. The returned transect still has that crossing, and its warning doesn't name that date.
 - Each date that the transect crossed at full length, or that its warning names, is either used once or left out once, with the true reason. No other date is listed, and both lists are oldest first.
 - A position of an open survey has the largest slant among that survey's edges that meet the transect within a micrometre of it, and has none just when there's no such edge. A position of a restricted survey has none.
-- An entry's figures are worked out from its listed positions, without their slants, and the uncertainties alone, and each is absent just when it should be. The net movement, the envelope and the end-point rate follow their definitions.
+- An entry's figures depend only on its listed positions and the uncertainties, and never on a slant. Each is absent just when [Rates of change](#rates-of-change) says. The net movement, the envelope and the end-point rate follow their definitions there.
 - The summary's three counts and its lowest trend are true of the entries, and it has a mean just when a transect is counted.
-- A cast's refusal comes first. Otherwise it's refused just when the uncertainties aren't one for each survey or one is out of range, and it names the first of those.
+- If `cast` would refuse the call, so does `cast_rates`, with the same error. Otherwise it refuses just when there isn't one uncertainty for each survey, or one is out of range, and then it names the first that's out of range.
 
 The values of the trend, its standard error, the end-point rate's uncertainty and the mean trend are only tested, by examples and against a fit that uses other formulas. That every figure is finite is checked on every call, which would panic otherwise, and is tested at the ends of the ranges of dates, distances and uncertainties.
 
@@ -151,17 +152,18 @@ The angle to one edge is only tested, by examples and against another formula, a
 **Proved** of surveys:
 - One is accepted just when it has at least two points, all within range.
 - `points()` gives an open survey's points unchanged, and none for a restricted one.
-- A restricted survey holds only its date outside its seal, and gives the same distances as an open one would.
+- A restricted survey gives the same distances as an open one would.
 
 **Where the proofs stop:**
 - "Crosses" and "meets" mean that the package's own functions find that two segments touch and that their bounding boxes overlap. Two transects cross if each is found to touch the other. That those functions agree with true geometry is only tested.
-- Finding the point and the heading at a distance along the baseline is only tested, so the tolerance is proved of the distances and tested of the origins. The spacing proof supposes a smoothed baseline of at most 200,000 km, and that smoothing never lengthens a line is only tested.
-- Drawing the line back to the baseline is partly proved: the search gives a place that no edge beats by more than a micrometre, supposing that the baseline is on the map and each edge's distance is a number. The nearest place on one edge, the choice between equally near places, the line from the origin to that place, and that an origin within a micrometre has no warning are only tested.
+- Measuring a baseline is only tested: its length, whether it's a ring, and the point and the heading at a distance along it. The rules on spacing and on too many spacings take those as right. So it's only tested that the origins themselves are a spacing apart.
+- The spacing is proved for a smoothed baseline of up to 200,000 km, which is twice the longest that you can draw. That smoothing never lengthens a line is only tested.
+- A warning's line back to the drawn baseline is only partly proved. It's proved that the nearest edge is found, to within a micrometre, supposing that the baseline is in range and each edge's distance is a number. The rest is only tested: the nearest place on an edge, the choice between equally near places, the line to that place, and that an origin within a micrometre has no warning.
 - Nothing proves that a call finishes or doesn't panic.
 
-**Enforced by the compiler:** a restricted survey keeps its points inside a sealed function that gives distances. The seal also holds its extent, rounded out to 100 m squares, which is used to skip faraway surveys and is never returned. Code that's given a `Survey`, even a new method in this package, can't read, print, trace or encode its points. test/restricted_points.sh tries the ways in from another program. A `SurveyError` holds no data.
+**Enforced by the compiler:** a restricted survey keeps its points inside a sealed function that gives distances. Code that's given a `Survey`, even a new method in this package, can't read, print, trace or encode its points. test/restricted_points.sh tries the ways in from another program. A `SurveyError` holds no data.
 
-The code that seals and measures a shoreline does see its points. It can't log or send them, but only review keeps them out of a panic's message there. And none of this stops points from being worked out from distances.
+The code that seals and measures a shoreline does see its points. It can't log or send them. That it keeps none outside the seal, and puts none in a panic's message, rests on reading the code. The package also reads a restricted survey's extent, rounded out to 100 m squares, to skip faraway surveys, but doesn't return it. None of this stops points from being worked out from distances.
 
 **Checked at run time:** the ranges of the settings and the baseline, and that each transect's origin, direction and length are finite. That a call returns at most 1,000,001 transects is also checked on every call, since its proof rests on a test of the count after smoothing. That would panic if smoothing lengthened a baseline by a whole spacing.
 
