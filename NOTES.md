@@ -1,8 +1,5 @@
 # Notes
 
-## Open questions
-- **May a restricted survey's positions have slants?** The ticket on slants says to give each position one, but SPEC.md and rule 3 let only distances out of a restricted survey. A slant gives the direction of a surveyed edge, so the slants on each side of a corner can fix that surveyed point exactly. Until you say that the agreements allow it, those positions have no slant, and no sentence gives one for them. So a transect that only grazes restricted shorelines isn't pointed out.
-
 ## Rules that must always hold
 1. Every transect starts on the smoothed baseline, at a right angle to it, one spacing along it from the one before, to within a millimetre. On a ring, the gap from the last to the first is from a half to one and a half spacings.
 2. No two transects that I get back cross before the farthest shoreline that either reaches.
