@@ -195,6 +195,37 @@ test "a warning leaves out the whole date once, whether or not it's crossed" {
   expect entry.positions.size == if surveys[2].date.year == 1992 { 0 } else { 1 }
 }
 
+test "a shoreline that has retreated beyond the length is left out, even a restricted one" {
+  retreated = line([(-10.0, 210.0), (110.0, 210.0)])
+  newest =
+    each(Survey.open(new_year(2020), retreated), Survey.restricted(new_year(2020), retreated))
+
+  rates = cast_rates(straight, [level(2000, 50.0), level(2010, 50.0), newest], usual)
+  expect trends(rates) == [0.0, 0.0, 0.0]
+  expect tally(rates.summary) == (0, 3, 0, none)
+  for entry in rates.entries {
+    expect positions_of(entry) == [(0, 50.0), (1, 50.0)]
+    expect entry.left_out.map(omitted => "{omitted}")
+      == ["2020-01-01 because its shoreline is beyond the transect's length"]
+  }
+}
+
+test "a shoreline is noticed up to twice the length, and no farther" {
+  (y, counted) = each((400.0, 0), (401.0, 3))
+  rates = cast_rates(straight, [level(2000, 50.0), level(2010, 50.0), level(2020, y)], usual)
+  expect rates.summary.counted == counted
+  expect rates.entries.count(entry => entry.left_out == []) == counted
+}
+
+test "a shoreline that's out of reach is told from one that wasn't surveyed there" {
+  newest = along(2020, [(-10.0, 170.0), (30.0, 170.0), (40.0, 230.0), (80.0, 230.0)])
+  rates = cast_rates(straight, [level(2000, 150.0), level(2010, 160.0), newest], usual)
+  expect rates.entries.map(entry => entry.positions.size) == [3, 2, 2]
+  expect rates.entries.map(entry => entry.left_out.size) == [0, 1, 0]
+  expect rates.entries[1].left_out[0].date == new_year(2020)
+  expect tally(rates.summary) == (2, 1, 2, -1.0)
+}
+
 test "with no surveys, each transect still has an entry" {
   rates = cast_rates(straight, [], usual)
   expect rates.entries
