@@ -191,6 +191,15 @@ internal spec fn Entry.rests_on(self, kept: Transect, warnings: [Warning]) -> Bo
   }
 }
 
+// Each date that twice the length would reach either has a position or is left out.
+internal spec fn Entry.overlooks_nothing(self, whole: Transect, surveys: [Survey]) -> Bool {
+  every surveyed in surveys {
+    surveyed.distances_along(whole.segment().doubled()).is_empty()
+      or (any position in @positions { position.date == surveyed.date })
+      or any omitted in @left_out { omitted.date == surveyed.date }
+  }
+}
+
 // Each slant is that of the position's own survey, where the transect at full length meets it.
 internal spec fn Entry.has_true_slants(self, whole: Transect, surveys: [Survey]) -> Bool {
   every position in @positions {

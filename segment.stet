@@ -26,6 +26,8 @@ pub fn Segment.end(self) -> Point {
   @origin + @direction * @length
 }
 
+pub fn Segment.doubled(self) -> Segment { Segment { ..self, length: 2.0 * @length } }
+
 pub fn Segment.bounds(self) -> Bounds { Bounds.around(@origin, @end()) }
 
 // If this is false, the segment touches nothing in the box. Overlapping bounds aren't enough to go

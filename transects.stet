@@ -185,6 +185,12 @@ pub fn cast_rates(
     every i, entry in result.entries { entry.rests_on(casting.transects[i], casting.warnings) }
   }
 
+  // No shoreline within twice the length is passed over in silence.
+  claim if succeeds {
+    whole = cast_in_full(baselines(baseline, settings).smoothed, SurveyIndex.new(surveys), settings)
+    every entry in result.entries { entry.overlooks_nothing(whole[entry.transect], surveys) }
+  }
+
   // Each slant is the largest of the edges at its position.
   claim if succeeds {
     whole = cast_in_full(baselines(baseline, settings).smoothed, SurveyIndex.new(surveys), settings)
