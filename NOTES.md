@@ -11,7 +11,7 @@
 8. I'm warned of every returned transect that starts across a shoreline from the baseline that I drew, and of no other.
 9. No call returns more than 1,000,001 transects.
 10. Every position in a cast's rates is the one that the transect would have given untrimmed, and none is of a date in its warning.
-11. Every date that a returned transect crossed at full length is either used once or left out once, with the true reason.
+11. Every date that a returned transect crossed at full length, or would have at twice that length, is either used once or left out once, with the true reason. A transect with a date left out isn't counted in the summary.
 12. Every figure comes from the listed positions alone, and is a finite number.
 13. A slant is from 0 to 90 degrees. Apart from rounding, it's the same whichever way round a survey's points are listed.
 14. A slant is only for me to judge by. No distance, date left out, figure or summary depends on one.
@@ -31,7 +31,7 @@
 - A warning's sentence gives each date once, even if several of its surveys share it.
 - A drawn baseline that's more than a million spacings long is refused. A micrometre over is allowed, so that rounding doesn't refuse an exact million. A distance or a point that's out of range is reported ahead of this, and a baseline that's smoothed away after it.
 - A date's position is its nearest or farthest crossing at full length. Of those within a micrometre of that one, the first survey in my list gives the position, with its own distance and uncertainty. If trimming took that crossing, the date is left out, even if another within the micrometre was kept.
-- A date that's both in the warning and lost to trimming is left out for the warning.
+- A date that's in the warning is left out for the warning, even if it's also lost to trimming or beyond the length.
 - Two trends only tie for the lowest if they're exactly equal, so the summary's lowest is never above a counted entry's. Where a whole coast moves alike, rounding may choose the transect.
 - Of the refusals of rates, the cast's own comes first, then uncertainties that aren't one for each survey, and then the first that's out of range. An empty list counts as uncertainties given. Each is checked, even if no transect crosses its survey.
 - Sentences give rates to four places and distances to two. One that rounds to zero has no minus sign.

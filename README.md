@@ -94,7 +94,7 @@ Surveys that share a date are one shoreline, and restricted ones count like any 
 
 An entry has the `transect`'s number, and these:
 - `positions`, oldest first, each with its `survey`, `date`, `distance` and [`slant`](#slant).
-- `left_out`, oldest first, each a `date` that has no position, and its `reason`. That's `:warning` if the transect's warning names a survey of that date, whether or not the transect crosses it. Otherwise it's `:trimming`, if trimming took away the chosen crossing. Any other date that the transect didn't cross is in neither list.
+- `left_out`, oldest first, each a `date` that has no position, and its `reason`. That's `:warning` if the transect's warning names a survey of that date, whether or not the transect crosses it. Otherwise it's `:trimming`, if trimming took away the chosen crossing, or `:length`, if the transect crosses no survey of that date at full length but would at twice that length. Any other date that the transect didn't cross is in neither list. **A shoreline that's farther than twice the `length` isn't noticed,** and is taken as not surveyed there.
 - `figures`, which is none unless there are two positions. Movement toward the baseline is positive, so **retreat is negative**. Rates are in metres a year, of 365.25 days.
 
 | Figure | Meaning |
@@ -139,7 +139,7 @@ If an entry's greatest slant rounds to more than 45 degrees, its sentence ends b
 **Proved** of `cast_rates`, for every call that returns:
 - There's an entry for each transect that `cast` returns, in the same order.
 - Each position is its date's nearest or farthest crossing at full length, as you chose, with the first survey winning a tie within a micrometre. The returned transect still has that crossing, and its warning doesn't name that date.
-- Each date that the transect crossed at full length, or that its warning names, is either used once or left out once, with the true reason. No other date is listed, and both lists are oldest first.
+- Each date that the transect crossed at full length, or would have at twice that length, or that its warning names, is either used once or left out once, with the true reason. No other date is listed, and both lists are oldest first.
 - A position of an open survey has the largest slant among that survey's edges that meet the transect within a micrometre of it, and has none just when there's no such edge. A position of a restricted survey has none.
 - An entry's figures depend only on its listed positions and the uncertainties, and never on a slant. Each is absent just when [Rates of change](#rates-of-change) says. The net movement, the envelope and the end-point rate follow their definitions there.
 - The summary's three counts and its lowest trend are true of the entries, and it has a mean just when a transect is counted.

@@ -9,9 +9,9 @@ import ./measuring { Crossing, is_in_date_order }
 // Which of a date's crossings is its position.
 pub type Choice = nearest | farthest
 
-// Either the transect's warning names a survey of that date, or else trimming took away the chosen
-// crossing.
-pub type Omission = warning | trimming
+// The transect's warning names a survey of that date, or else trimming took away the chosen
+// crossing, or else it would take up to twice the length to cross that date.
+pub type Omission = warning | trimming | length
 
 pub data LeftOut { date: Date, reason: Omission }
 
@@ -20,25 +20,32 @@ LeftOut is Shown {
     match @reason {
       :warning => "{@date} because the transect's warning names it"
       :trimming => "{@date} because trimming took away its crossing"
+      :length => "{@date} because its shoreline is beyond the transect's length"
     }
   }
 }
 
 // Sorts a transect's dates into those with a position and those that are left out, oldest first.
 // The crossings are those that it had at full length, and `length` is what it was returned with.
+// `beyond` has the dates that were out of its reach.
 pub fn choose_positions(
   crossings: [Crossing],
   length: F64,
   warned: Set<Date>,
+  beyond: Set<Date>,
   choice: Choice,
 ) -> (List<Crossing>, List<LeftOut>) {
   proved require is_in_date_order(crossings), length.is_finite()
   proved require every crossing in crossings { crossing.distance.is_finite() }
+  proved require every crossing in crossings { not beyond.has(crossing.date) }
 
-  claim are_sorted_out(result.0, result.1, crossings, length, warned, choice)
+  claim are_sorted_out(result.0, result.1, crossings, length, warned, beyond, choice)
 
   var positions = List<Crossing>()
-  var left_out = warned.keys().map(date => LeftOut { date, reason: :warning })
+  var left_out = warned.union(beyond).keys().map(date => {
+    LeftOut { date, reason: if warned.has(date) { :warning } else { :length } }
+  })
+
   candidates = one_for_each_date(crossings, choice)
   for done, chosen in candidates {
     invariant have_rising_dates(positions)
@@ -55,16 +62,14 @@ pub fn choose_positions(
     invariant every omitted in left_out {
       match omitted.reason {
         :warning => warned.has(omitted.date)
+        :length => not warned.has(omitted.date) and beyond.has(omitted.date)
         :trimming => not warned.has(omitted.date) and any earlier in candidates[..done] {
           earlier.date == omitted.date and earlier.distance > length
         }
       }
     }
 
-    invariant every date in warned {
-      any omitted in left_out { omitted.date == date }
-    }
-
+    invariant are_left_out(warned, left_out) and are_left_out(beyond, left_out)
     invariant every earlier in candidates[..done] {
       (any position in positions { position.date == earlier.date })
         or any omitted in left_out { omitted.date == earlier.date }
@@ -116,13 +121,15 @@ fn choose(same_date: [Crossing], choice: Choice) -> Crossing {
   tied.min_by(crossing => crossing.survey) else panic("a crossing ties with itself")
 }
 
-// Each date that's crossed or warned of is in just one list, once, and for the true reason.
+// Each date that's crossed, warned of or out of reach is in just one list, once, and for the true
+// reason.
 pub spec fn are_sorted_out(
   positions: [Crossing],
   left_out: [LeftOut],
   crossings: [Crossing],
   length: F64,
   warned: Set<Date>,
+  beyond: Set<Date>,
   choice: Choice,
 ) -> Bool {
   have_rising_dates(positions)
@@ -134,10 +141,9 @@ pub spec fn are_sorted_out(
         and position.distance <= length
         and not warned.has(position.date)
     })
-    and (every omitted in left_out { omitted.is_true(crossings, length, warned, choice) })
-    and (every date in warned {
-      any omitted in left_out { omitted.date == date }
-    })
+    and (every omitted in left_out { omitted.is_true(crossings, length, warned, beyond, choice) })
+    and are_left_out(warned, left_out)
+    and are_left_out(beyond, left_out)
     and (every crossing in crossings {
       (any position in positions { position.date == crossing.date })
         or any omitted in left_out { omitted.date == crossing.date }
@@ -145,6 +151,12 @@ pub spec fn are_sorted_out(
     and every position in positions {
       every omitted in left_out { position.date != omitted.date }
     }
+}
+
+pub spec fn are_left_out(dates: Set<Date>, left_out: [LeftOut]) -> Bool {
+  every date in dates {
+    any omitted in left_out { omitted.date == date }
+  }
 }
 
 pub spec fn have_rising_dates(positions: [Crossing]) -> Bool {
@@ -158,10 +170,12 @@ internal spec fn LeftOut.is_true(
   crossings: [Crossing],
   length: F64,
   warned: Set<Date>,
+  beyond: Set<Date>,
   choice: Choice,
 ) -> Bool {
   match @reason {
     :warning => warned.has(@date)
+    :length => not warned.has(@date) and beyond.has(@date)
     :trimming => not warned.has(@date) and any lost in crossings {
       lost.date == @date and is_chosen(lost, crossings, choice) and lost.distance > length
     }

@@ -16,11 +16,11 @@ test "of the crossings within a micrometre of the nearest or farthest, the first
 
 test "a crossing that was trimmed away isn't replaced, even by one that ties with it" {
   crossings = [crossed(0, 2000, 50.000_000_5), crossed(1, 2000, 50.0)]
-  expect choose_positions(crossings, 50.0, Set(), each(Choice.all))
+  expect choose_positions(crossings, 50.0, Set(), Set(), each(Choice.all))
     == ([], [LeftOut { date: new_year(2000), reason: :trimming }])
 }
 
-test "dates are left out oldest first, once each, and for the warning ahead of trimming" {
+test "dates are left out oldest first, once each, and for the warning ahead of the rest" {
   crossings = [
     crossed(0, 1990, 80.0),
     crossed(1, 2000, 90.0),
@@ -28,8 +28,9 @@ test "dates are left out oldest first, once each, and for the warning ahead of t
     crossed(3, 2020, 70.0),
   ]
   warned = Set.of([new_year(2000), new_year(2015)])
-  (positions, left_out) = choose_positions(crossings, 50.0, warned, :nearest)
+  beyond = Set.of([new_year(2015), new_year(1995)])
+  (positions, left_out) = choose_positions(crossings, 50.0, warned, beyond, :nearest)
   expect positions == [crossings[2]]
   expect left_out.map(omitted => (omitted.date.year, omitted.reason))
-    == [(1990, :trimming), (2000, :warning), (2015, :warning), (2020, :trimming)]
+    == [(1990, :trimming), (1995, :length), (2000, :warning), (2015, :warning), (2020, :trimming)]
 }

@@ -6,6 +6,7 @@ import ./measuring { Crossing, Transect }
 import ./positions { Choice, LeftOut, are_sorted_out, choose_positions }
 import ./segment { Slant }
 import ./survey { Survey, is_largest_slant }
+import ./survey_index { SurveyIndex }
 import ./warning { Warning }
 
 // An entry's sentence gives its greatest slant if that rounds to more than this many degrees.
@@ -28,7 +29,8 @@ pub data Entry {
   // One for each date that's used, oldest first.
   positions: List<Position>,
 
-  // Oldest first. A date that's neither crossed nor in the warning is in neither list.
+  // Oldest first. A date is in neither list if it's not in the warning, and even twice the length
+  // wouldn't cross it.
   left_out: List<LeftOut>,
 
   // These take two positions.
@@ -60,7 +62,7 @@ Entry is Shown {
 pub fn entries_for(
   whole: [Transect],
   kept: [Transect],
-  surveys: [Survey],
+  index: SurveyIndex,
   warnings: [Warning],
   choice: Choice,
   uncertainties: [F64]?,
@@ -72,19 +74,22 @@ pub fn entries_for(
       and is_kept_of(transect, whole[transect.number])
   }
 
-  claim are_true_entries(result, whole, kept, warnings, choice, uncertainties)
+  claim are_true_entries(result, whole, kept, index, warnings, choice, uncertainties)
   claim every i, entry in result { entry.rests_on(kept[i], warnings) }
-  claim every i, entry in result { entry.has_true_slants(whole[kept[i].number], surveys) }
+  claim every i, entry in result { entry.has_true_slants(whole[kept[i].number], index.surveys) }
+  claim every i, entry in result {
+    entry.overlooks_nothing(whole[kept[i].number], index.surveys)
+  }
 
   kept.map(transect => {
-    entry_for(whole[transect.number], transect, surveys, warnings, choice, uncertainties)
+    entry_for(whole[transect.number], transect, index, warnings, choice, uncertainties)
   })
 }
 
 fn entry_for(
   whole: Transect,
   kept: Transect,
-  surveys: [Survey],
+  index: SurveyIndex,
   warnings: [Warning],
   choice: Choice,
   uncertainties: [F64]?,
@@ -92,14 +97,16 @@ fn entry_for(
   proved require are_in_order(warnings), whole.is_well_formed(), is_kept_of(kept, whole)
 
   claim result.transect == kept.number and result.rests_on(kept, warnings)
-  claim result.is_true_of(whole, kept, warnings, choice, uncertainties)
-  claim result.has_true_slants(whole, surveys)
+  claim result.is_true_of(whole, kept, index, warnings, choice, uncertainties)
+  claim result.has_true_slants(whole, index.surveys)
+  claim result.overlooks_nothing(whole, index.surveys)
 
   warned = warned_dates(kept.number, warnings)
-  (chosen, left_out) = choose_positions(whole.crossings, kept.length, warned, choice)
+  beyond = dates_beyond(whole, index)
+  (chosen, left_out) = choose_positions(whole.crossings, kept.length, warned, beyond, choice)
   Entry {
     transect: kept.number,
-    positions: chosen.map(crossing => position_at(crossing, whole, surveys)),
+    positions: chosen.map(crossing => position_at(crossing, whole, index.surveys)),
     left_out,
     figures: figures_of(chosen, uncertainties),
   }
@@ -123,6 +130,28 @@ fn warned_dates(transect: Size, warnings: [Warning]) -> Set<Date> {
   }
 }
 
+// A shoreline that's out of reach can't always be told from one that wasn't surveyed there, so
+// this looks as far again, and no farther.
+fn dates_beyond(whole: Transect, index: SurveyIndex) -> Set<Date> {
+  claim every date: Date { result.has(date) == is_beyond(date, whole, index.surveys) }
+
+  crossed = Set.of(whole.crossings.map(crossing => crossing.date))
+  doubled = whole.segment().doubled()
+  missed = index.along(doubled).filter(position => {
+    surveyed = index.surveys[position]
+    not crossed.has(surveyed.date) and not surveyed.distances_along(doubled).is_empty()
+  })
+
+  Set.of(missed.map(position => index.surveys[position].date))
+}
+
+// The transect has no crossing of that date, but would have at twice its length.
+pub spec fn is_beyond(date: Date, whole: Transect, surveys: [Survey]) -> Bool {
+  (every crossing in whole.crossings { crossing.date != date }) and any surveyed in surveys {
+    surveyed.date == date and not surveyed.distances_along(whole.segment().doubled()).is_empty()
+  }
+}
+
 pub spec fn are_in_order(warnings: [Warning]) -> Bool {
   every later in 0..warnings.size {
     every earlier in 0..later { warnings[earlier].transect < warnings[later].transect }
@@ -139,6 +168,7 @@ pub spec fn are_true_entries(
   entries: [Entry],
   whole: [Transect],
   kept: [Transect],
+  index: SurveyIndex,
   warnings: [Warning],
   choice: Choice,
   uncertainties: [F64]?,
@@ -146,7 +176,7 @@ pub spec fn are_true_entries(
   entries.size == kept.size and every i, entry in entries {
     entry.transect == kept[i].number
       and entry.transect < whole.size
-      and entry.is_true_of(whole[entry.transect], kept[i], warnings, choice, uncertainties)
+      and entry.is_true_of(whole[entry.transect], kept[i], index, warnings, choice, uncertainties)
   }
 }
 
@@ -154,6 +184,7 @@ internal spec fn Entry.is_true_of(
   self,
   whole: Transect,
   kept: Transect,
+  index: SurveyIndex,
   warnings: [Warning],
   choice: Choice,
   uncertainties: [F64]?,
@@ -169,6 +200,7 @@ internal spec fn Entry.is_true_of(
       whole.crossings,
       kept.length,
       warned_dates(kept.number, warnings),
+      dates_beyond(whole, index),
       choice,
     )
     and identical(@figures, figures_of(chosen, uncertainties))

@@ -173,9 +173,10 @@ pub fn cast_rates(
   // The entries go by what `cast` returns, and by the crossings before any was trimmed away.
   claim if succeeds {
     casting = cast(baseline, surveys, settings)
-    whole = cast_in_full(baselines(baseline, settings).smoothed, SurveyIndex.new(surveys), settings)
+    index = SurveyIndex.new(surveys)
+    whole = cast_in_full(baselines(baseline, settings).smoothed, index, settings)
     are_true_entries(
-      result.entries, whole, casting.transects, casting.warnings, choice, uncertainties,
+      result.entries, whole, casting.transects, index, casting.warnings, choice, uncertainties,
     ) and result.summary.is_true_of(result.entries, whole.size)
   }
 
@@ -223,7 +224,7 @@ pub fn cast_rates(
   whole = cast_in_full(smoothed, index, settings)
   (kept, _) = untangle(whole)
   warnings = warnings_for(kept, drawn, index)
-  entries = entries_for(whole, kept, surveys, warnings, choice, uncertainties)
+  entries = entries_for(whole, kept, index, warnings, choice, uncertainties)
   Rates { entries, summary: summarise(entries, whole.size) }
 }
 

@@ -221,9 +221,15 @@ test "a shoreline that's out of reach is told from one that wasn't surveyed ther
   newest = along(2020, [(-10.0, 170.0), (30.0, 170.0), (40.0, 230.0), (80.0, 230.0)])
   rates = cast_rates(straight, [level(2000, 150.0), level(2010, 160.0), newest], usual)
   expect rates.entries.map(entry => entry.positions.size) == [3, 2, 2]
-  expect rates.entries.map(entry => entry.left_out.size) == [0, 1, 0]
-  expect rates.entries[1].left_out[0].date == new_year(2020)
-  expect tally(rates.summary) == (2, 1, 2, -1.0)
+  expect rates.entries.map(entry => entry.left_out)
+    == [[], [LeftOut { date: new_year(2020), reason: :length }], []]
+  expect tally(rates.summary) == (2, 1, 2, -0.9999)
+}
+
+test "a trimmed transect looks for shorelines to twice its full length" {
+  far = along(1990, [(-40.0, 190.0), (-20.0, 190.0)])
+  expect cast_rates(corner, headland() + [far], unsmoothed).entries[1].left_out
+    == [LeftOut { date: new_year(1990), reason: :length }]
 }
 
 test "with no surveys, each transect still has an entry" {

@@ -120,6 +120,9 @@ fn checked_rates(
   dates = Set.of(surveys.map(survey => survey.date)).keys().sorted()
   for i, transect in casting.transects {
     whole = untrimmed(transect, surveys, settings.length)
+
+    // No length over 1e8 is allowed, and none of these shorelines is farther than that.
+    twice = untrimmed(transect, surveys, min(2.0 * settings.length, 1e8))
     warned =
       casting.warnings.filter(it => it.transect == transect.number).flat_map(it => it.surveys)
     var positions = List<Crossing>(), left_out = List<LeftOut>()
@@ -135,6 +138,8 @@ fn checked_rates(
           some(crossing) => positions.push(crossing)
           none => left_out.push(LeftOut { date, reason: :trimming })
         }
+      } else if twice.any(crossing => crossing.date == date) {
+        left_out.push(LeftOut { date, reason: :length })
       }
     }
 
