@@ -1,5 +1,6 @@
 // Checks the rates of change, as a user of the package would.
 
+import time { Date }
 import transects {
   Choice, Entry, Figures, LeftOut, Rates, Settings, Summary, Survey, Trend, UncertaintyError, cast,
   cast_rates,
@@ -230,6 +231,30 @@ test "a trimmed transect looks for shorelines to twice its full length" {
   far = along(1990, [(-40.0, 190.0), (-20.0, 190.0)])
   expect cast_rates(corner, headland() + [far], unsmoothed).entries[1].left_out
     == [LeftOut { date: new_year(1990), reason: :length }]
+}
+
+test "surveys that are a day apart keep their figures, but don't swamp the summary" {
+  next_day = Date.of(2020, 1, 2) else panic("a valid date")
+  surveys = [
+    along(2000, [(-10.0, 50.0), (60.0, 50.0)]),
+    level(2020, 60.0),
+    Survey.open(next_day, line([(90.0, 61.0), (110.0, 61.0)])),
+  ]
+
+  rates = cast_rates(straight, surveys, usual)
+  expect trends(rates) == [-0.5, -0.5, -365.25]
+  expect tally(rates.summary) == (2, 1, 2, -0.5) and lowest(rates.summary) == (0, -0.5)
+  expect "{rates.entries[2]}".ends_with(", from 2 positions, which span less than a year")
+}
+
+test "positions have to span 365 days to be counted" {
+  rates = cast_rates(straight, [level(2021, 50.0), level(2022, 60.0)], usual)
+  expect tally(rates.summary) == (3, 0, 3, -10.0068)
+  expect "{rates.entries[0]}".ends_with(", from 2 positions")
+
+  day_before = Date.of(2021, 12, 31) else panic("a valid date")
+  sooner = Survey.open(day_before, line([(-10.0, 60.0), (110.0, 60.0)]))
+  expect tally(cast_rates(straight, [level(2021, 50.0), sooner], usual).summary) == (0, 3, 0, none)
 }
 
 test "with no surveys, each transect still has an entry" {
