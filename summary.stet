@@ -77,7 +77,11 @@ internal spec fn Summary.is_true_of(self, entries: [Entry], cast_count: Int) -> 
 }
 
 pub spec fn is_counted(entry: Entry) -> Bool {
-  entry.figures is not none and entry.left_out.size == 0
+  entry.figures is not none
+    and entry.left_out.size == 0
+    and entry.positions.first() is some(oldest)
+    and entry.positions.last() is some(newest)
+    and newest.date.day_number() - oldest.date.day_number() >= 365
 }
 
 pub spec fn is_retreating(entry: Entry) -> Bool {

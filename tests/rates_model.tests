@@ -91,7 +91,9 @@ fn expect_slants(entry: Entry, transect: Transect, surveys: [Survey]) {
 fn expect_summed_up(rates: Rates, dropped: Int) {
   var trends = List<Trend>(), set_aside = dropped
   for entry in rates.entries {
-    if entry.figures is some(figures) and entry.left_out == [] {
+    days = entry.positions.map(position => position.date.day_number())
+    spans_a_year = days.any(one => days.any(other => other - one >= 365))
+    if entry.figures is some(figures) and entry.left_out == [] and spans_a_year {
       trends.push(Trend { transect: entry.transect, rate: figures.trend })
     } else {
       set_aside += 1
@@ -231,6 +233,23 @@ test "a generated island has dates left out for both reasons" {
   expect rates.entries.any(entry => entry.left_out.any(omitted => omitted.reason is :warning))
   expect rates.entries.any(entry => entry.left_out.any(omitted => omitted.reason is :trimming))
   expect rates.entries.any(entry => entry.figures?.trend_error is not none)
+}
+
+type Day = Int where 0 <= it <= 800
+type Metres = Int where 0 <= it <= 100
+type Visits = List<(Day, Metres, Metres)> where it.size <= 6
+
+// Each visit surveys the shore from one place to the end, so the transects see different dates.
+test "a shore that stays within 100 m is never summed up as moving much faster than that a year" (
+  visits: Visits,
+) {
+  surveys = visits.map(((day, from, y)) => {
+    Survey.open(Date.from_day_number(day), line([(F64(from), F64(y)), (110.0, F64(y))]))
+  })
+
+  settings = Settings { spacing: 50.0, length: 200.0, shore: :left }
+  rates = checked_rates(line([(0.0, 0.0), (100.0, 0.0)]), surveys, settings, :nearest, none)
+  expect (rates.summary.mean_trend else 0.0).abs() <= 200.0
 }
 
 test "the figures are right at the ends of the ranges of dates, distances and uncertainties" {
