@@ -15,6 +15,7 @@
 12. Every figure comes from the listed positions alone, and is a finite number.
 13. A slant is from 0 to 90 degrees. Apart from rounding, it's the same whichever way round a survey's points are listed.
 14. A slant is only for me to judge by. No distance, date left out, figure or summary depends on one.
+15. No transect is counted in the summary if its positions span less than 365 days.
 
 ## Other rules
 - An open baseline keeps its drawn ends. One that ends where it began is a ring, and is smoothed all the way round.

@@ -108,7 +108,7 @@ An entry has the `transect`'s number, and these:
 
 `uncertainties` is optional, and has one for each survey, from 0.01 to 1,000 m. The trend and its standard error then weight each position by one over the square of its survey's uncertainty. Other uncertainties are refused with an `UncertaintyError`, unless a `CastError` comes first.
 
-The `summary` counts only the transects that have a trend and no date left out. It has how many are `counted`, how many are `set_aside`, including the dropped ones, and how many counted trends are below -0.001, as `retreating`. Their `mean_trend`, and the `lowest_trend` with its `transect` and `rate`, are none if none is counted. The first transect wins a tie for the lowest.
+The `summary` counts only the transects that have no date left out, and **whose oldest and newest positions are at least 365 days apart.** One with a shorter span keeps its figures, and its sentence says that they span less than a year. The summary has how many are `counted`, how many are `set_aside`, including the dropped ones, and how many counted trends are below -0.001, as `retreating`. Their `mean_trend`, and the `lowest_trend` with its `transect` and `rate`, are none if none is counted. The first transect wins a tie for the lowest.
 
 ### Slant
 A position's `slant` is the angle in degrees between the transect and the perpendicular to the edge that it meets there, where an edge joins two successive points of the position's survey. It's 0 where they meet squarely and 90 where the shoreline runs along the transect, and has no sign. If several edges of that survey touch the transect there, to within a micrometre, as at a corner, it's the largest of their slants. A repeated point makes no edge, so a survey whose points are all the same gives no slant.
@@ -142,7 +142,7 @@ If an entry's greatest slant rounds to more than 45 degrees, its sentence ends b
 - Each date that the transect crossed at full length, or would have at twice that length, or that its warning names, is either used once or left out once, with the true reason. No other date is listed, and both lists are oldest first.
 - A position of an open survey has the largest slant among that survey's edges that meet the transect within a micrometre of it, and has none just when there's no such edge. A position of a restricted survey has none.
 - An entry's figures depend only on its listed positions and the uncertainties, and never on a slant. Each is absent just when [Rates of change](#rates-of-change) says. The net movement, the envelope and the end-point rate follow their definitions there.
-- The summary's three counts and its lowest trend are true of the entries, and it has a mean just when a transect is counted.
+- The summary counts just the entries that have no date left out and positions that span 365 days or more. Its three counts and its lowest trend are true of the entries, and it has a mean just when a transect is counted.
 - If `cast` would refuse the call, so does `cast_rates`, with the same error. Otherwise it refuses just when there isn't one uncertainty for each survey, or one is out of range, and then it names the first that's out of range.
 
 The values of the trend, its standard error, the end-point rate's uncertainty and the mean trend are only tested, by examples and against a fit that uses other formulas. That every figure is finite is checked on every call, which would panic otherwise, and is tested at the ends of the ranges of dates, distances and uncertainties.

@@ -12,6 +12,9 @@ import ./warning { Warning }
 // An entry's sentence gives its greatest slant if that rounds to more than this many degrees.
 const notable_slant = 45.0
 
+// Over fewer days than this, a small difference between two surveys makes a huge rate.
+const shortest_span = 365
+
 // Where a date's shoreline is on a transect, and how squarely the transect meets it there.
 pub data Position {
   // These are as in the crossing that was chosen.
@@ -45,6 +48,7 @@ Entry is Shown {
       none => "transect {@transect} has {count}, which is too few for a rate"
     }
 
+    if @figures is not none and not @spans_a_year() { sentence += ", which span less than a year" }
     if not @left_out.is_empty() {
       sentence += ", and leaves out {@left_out.map(omitted => "{omitted}").join(", and ")}"
     }
@@ -56,6 +60,11 @@ Entry is Shown {
 
     sentence
   }
+}
+
+internal fn Entry.spans_a_year(self) -> Bool {
+  [oldest, .., newest] = @positions else return false
+  newest.date.day_number() - oldest.date.day_number() >= shortest_span
 }
 
 // `whole` has every transect at full length, by number, and `kept` has those that are returned.

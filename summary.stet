@@ -12,7 +12,7 @@ pub data Trend { transect: Size, rate: F64 }
 
 // Rates are in metres a year.
 pub data Summary {
-  // The transects that have a trend and no date left out.
+  // The transects whose positions span a year or more, and that have no date left out.
   counted: Size,
 
   // All the others, including the dropped ones.
@@ -50,6 +50,12 @@ pub fn summarise(entries: [Entry], cast_count: Size) -> Summary {
 
   trends = entries.filter_map(counted_trend)
   proof counts_agree(entries)
+
+  // Without this, the proof that the first wins a tie takes a long search.
+  prove every later in 0..trends.size {
+    every earlier in 0..later { trends[earlier].transect < trends[later].transect }
+  }
+
   total = trends.sum(trend => trend.rate)
   Summary {
     counted: trends.size,
@@ -61,7 +67,7 @@ pub fn summarise(entries: [Entry], cast_count: Size) -> Summary {
 }
 
 fn counted_trend(entry: Entry) -> Trend? {
-  if not entry.left_out.is_empty() { return none }
+  if not entry.left_out.is_empty() or not entry.spans_a_year() { return none }
   Trend { transect: entry.transect, rate: try entry.figures?.trend }
 }
 
