@@ -223,6 +223,18 @@ test "a transect may be trimmed partway along a shoreline that runs along it" {
     == [(0, 0.0), (1, 10.0)]
 }
 
+test "the earlier of two with equally far shorelines is kept, whichever way the survey runs" {
+  baseline = line([(40.0, 30.0), (30.0, 50.0), (10.0, 50.0)])
+  shore = line(each([(30.0, 30.0), (-20.0, 30.0)], [(-20.0, 30.0), (30.0, 30.0)]))
+  settings = Settings { spacing: 10.0, length: 90.0, shore: :left, smoothing: 0.01 }
+  casting = checked_cast(baseline, [shore], settings)
+  expect casting.transects.map(it => (it.number, it.length)) == [(0, 90.0), (1, 90.0), (4, 90.0)]
+  expect casting.adjustments.map(adjustment => "{adjustment}") == [
+    "transect 2 was dropped, losing 1 shoreline crossing: it would cross transect 4 at 20.90 m",
+    "transect 3 was dropped, losing 1 shoreline crossing: it would cross transect 1 at 17.64 m",
+  ]
+}
+
 fn winding_line(edit rng: random.Rng, corner: Point, north: F64) -> List<Point> {
   var points = List<Point>()
   for i in 0..60 {
