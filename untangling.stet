@@ -113,7 +113,7 @@ fn settle_cores(transects: [Transect], tree: BoundsTree) -> List<Transect?> {
 
     transect = transects[number]
     prove every other in 0..cores.size {
-      if cores[other] is not none { has_priority(transects[other], transect) }
+      if cores[other] is not none { has_priority(transects[other], transect, transects) }
     }
 
     core = match first_conflict(transect, cores, tree) {
@@ -140,7 +140,7 @@ fn nearest_first(transects: [Transect]) -> List<Size> {
 
   claim every later in 0..result.size {
     every earlier in 0..later {
-      has_priority(transects[result[earlier]], transects[result[later]])
+      has_priority(transects[result[earlier]], transects[result[later]], transects)
     }
   }
 
@@ -305,7 +305,7 @@ pub spec fn respect_priority(
     adjustment.lost_crossings == 0 or any neighbour in kept {
       adjustment.transect < cast.size
         and neighbour.number < cast.size
-        and has_priority(cast[neighbour.number], cast[adjustment.transect])
+        and has_priority(cast[neighbour.number], cast[adjustment.transect], cast)
         and neighbour.core() is some(core)
         and cast[adjustment.transect].segment().distance_to(core.segment()) is some(distance)
         and adjustment.spares_before(distance, cast[adjustment.transect])
@@ -313,10 +313,20 @@ pub spec fn respect_priority(
   }
 }
 
-// Its farthest shoreline is nearer, or else it's just as far and this one is earlier on the
-// baseline.
-pub spec fn has_priority(one: Transect, other: Transect) -> Bool {
-  reach = one.farthest() else 0.0
-  other_reach = other.farthest() else 0.0
-  reach < other_reach or (reach == other_reach and one.number < other.number)
+// Its farthest shoreline is nearer by over a micrometre, or else it's earlier on the baseline and
+// its shoreline is no farther, apart from ties.
+pub spec fn has_priority(one: Transect, other: Transect, cast: [Transect]) -> Bool {
+  (reach, other_reach) = (one.farthest() else 0.0, other.farthest() else 0.0)
+  reach + 1e-6 < other_reach or (one.number < other.number and has_no_gap(other_reach, reach, cast))
+}
+
+// From the one distance up to the other, each transect's farthest shoreline is within a micrometre
+// of a farther one.
+pub spec fn has_no_gap(from: F64, to: F64, cast: [Transect]) -> Bool {
+  every one in cast {
+    reach = one.farthest() else 0.0
+    if from <= reach < to {
+      any next in cast { reach < (next.farthest() else 0.0) <= reach + 1e-6 }
+    }
+  }
 }

@@ -122,6 +122,12 @@ fn GridTransect.places(self, steps: Int) -> List<(Int, Int)> {
   List.filled_by(steps + 1, step => (@x + @heading.x * step, @y + @heading.y * step))
 }
 
+// Each shoreline is short of its place on the grid by the error.
+fn GridTransect.in_metres(self, error: F64) -> (Point, Point, List<F64>) {
+  distances = @shores.map(shore => max(F64(shore) * 10.0 - error, 0.0))
+  (point(F64(@x), F64(@y)) * 10, point(F64(@heading.x), F64(@heading.y)), distances)
+}
+
 // How many steps along a transect is the first place where another measures anything.
 fn first_meeting(grid: Grid, number: Int, kept_shores: [List<Steps>]) -> Int? {
   var taken = Set<(Int, Int)>()
@@ -144,18 +150,7 @@ test "untangling agrees with a plain model on a grid" (grid: Grid) {
     }
   }
 
-  (kept, adjustments) = untangle(
-    numbered(
-      grid.map(
-        row => (
-          point(F64(row.x), F64(row.y)) * 10,
-          point(F64(row.heading.x), F64(row.heading.y)),
-          row.shores.map(shore => F64(shore) * 10.0),
-        )
-      )
-    )
-  )
-
+  (kept, adjustments) = untangle(numbered(grid.map(row => row.in_metres(0.0))))
   for number, shores in kept_shores {
     meeting = first_meeting(grid, number, kept_shores)
     distances = shores.map(shore => F64(shore) * 10.0)
@@ -168,4 +163,16 @@ test "untangling agrees with a plain model on a grid" (grid: Grid) {
     expect adjustment?.reason.distance == meeting.map(steps => F64(steps) * 10.0)
     expect (adjustment?.lost_crossings else 0) == grid[number].shores.size - shores.size
   }
+}
+
+type Nanometres = Int where 0 <= it <= 900
+
+test "moving shorelines by under a micrometre doesn't change which transect gives way" (
+  grid: Grid,
+  errors: [Nanometres; 12],
+) {
+  exact = numbered(grid.map(row => row.in_metres(0.0)))
+  rounded = numbered(List.filled_by(grid.size, i => grid[i].in_metres(F64(errors[i]) * 1e-9)))
+  expect untangle(rounded).0.map(transect => (transect.number, transect.crossings.size))
+    == untangle(exact).0.map(transect => (transect.number, transect.crossings.size))
 }

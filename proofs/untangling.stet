@@ -25,7 +25,7 @@ spec fn gave_way_to(
   0 <= neighbour < cores.size
     and transect.number < cores.size
     and cast.size == cores.size
-    and has_priority(cast[neighbour], transect)
+    and has_priority(cast[neighbour], transect, cast)
     and neighbour != transect.number
     and cores[neighbour] is some(core)
     and transect.segment().distance_to(core.segment()) is some(distance)

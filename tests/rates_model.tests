@@ -185,18 +185,16 @@ test "slants on a grid follow the rules, and change nothing else" (
     checked_rates(drawn, [Survey.open(new_year(2000), frame), survey], settings, choice, none)
   }) else panic("there are three")
 
-  expect hidden.summary == forward.summary
+  expect hidden.summary == forward.summary and backward.entries.size == forward.entries.size
   for i, entry in forward.entries {
     positions =
       entry.positions.map(it => if it.survey == 1 { Position { ..it, slant: none } } else { it })
     expect hidden.entries[i] == Entry { ..entry, positions }
 
-    // If two transects' shorelines are equally far, rounding may have the other one give way.
-    other = backward.entries.first_where(it => it.transect == entry.transect) else continue
-    for position in entry.positions {
-      same = other.positions.first_where(it => it.date == position.date) else continue
-      expect same.slant == position.slant
-    }
+    other = backward.entries[i]
+    expect other.transect == entry.transect and other.left_out == entry.left_out
+    expect other.positions.map(it => (it.date, it.slant))
+      == entry.positions.map(it => (it.date, it.slant))
   }
 }
 
