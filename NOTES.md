@@ -16,6 +16,7 @@
 13. A slant is from 0 to 90 degrees. Apart from rounding, it's the same whichever way round a survey's points are listed.
 14. A slant is only for me to judge by. No distance, date left out, figure or summary depends on one.
 15. No transect is counted in the summary if its positions span less than 365 days.
+16. Of two conflicting transects with equally far shorelines, the one that's earlier on the baseline goes first, whichever way round a survey's points are listed.
 
 ## Other rules
 - An open baseline keeps its drawn ends. One that ends where it began is a ring, and is smoothed all the way round.
@@ -26,7 +27,7 @@
 - Two transects that only touch count as crossing.
 - Only one of two conflicting transects gives way.
 - Two transects may cross beyond both their farthest shorelines, and then both keep their full length. Each is judged by its own farthest shoreline, as returned.
-- If two conflicting transects have equally far shorelines, the one that's earlier on the baseline goes first.
+- Farthest shorelines are equally far if their distances are within a micrometre. Where a run of them, on any of the cast's transects, are each within a micrometre of the next, the whole run is equally far.
 - A returned transect has one warning if the straight line from its origin to the nearest place on the drawn baseline crosses or touches a shoreline, unless that line is a micrometre long or less.
 - Of several places that are equally near an origin, the first along the baseline is taken. Separate places are equally near if their distances are within a micrometre, so that rounding doesn't choose between them.
 - A warning's sentence gives each date once, even if several of its surveys share it.

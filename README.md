@@ -61,7 +61,7 @@ A `Survey` is one unbroken line, so give a shoreline with gaps as several survey
 
 A transect has a warning if the straight line from its origin to the nearest place on the drawn baseline crosses or touches a shoreline. It's still returned, but may miss that shoreline or measure its far side, so use less smoothing or draw the baseline farther out. An origin within a micrometre of the drawn baseline has no warning. **The rule doesn't notice a baseline that was drawn on land.**
 
-Two transects conflict if they'd cross before the farthest shoreline of either. The one whose farthest shoreline is nearer has priority, but one that's already past its own farthest shoreline always gives way. The one that gives way is trimmed back to its last shoreline before the conflict, or dropped if there's none.
+Two transects conflict if they'd cross before the farthest shoreline of either. The one whose farthest shoreline is nearer has priority, or the earlier on the baseline if they're equally far, to within a micrometre. But one that's already past its own farthest shoreline always gives way. The one that gives way is trimmed back to its last shoreline before the conflict, or dropped if there's none.
 
 ## Rates of change
 `cast_rates` takes what `cast` does, and gives an entry for each returned transect, in order, and a summary. Use it rather than working rates out from `crossings`, which don't show whether trimming took away the one that you want.
@@ -128,7 +128,7 @@ If an entry's greatest slant rounds to more than 45 degrees, its sentence ends b
 - Each transect either comes back just as it was cast, or has exactly one adjustment, whose origin, action, new length and count of lost crossings are right. A trimmed one ends at a shoreline, and keeps every crossing up to there.
 - The transects, the adjustments and the warnings are each in order along the baseline.
 - The neighbour that an adjustment names is returned. The transect would have met it at the stated distance, before the neighbour's farthest shoreline, and loses no crossing that's more than a micrometre short of there.
-- A transect only loses a crossing if one that has priority is in its way by that distance, to within a micrometre. Priority goes by the distances as computed, so rounding can choose between two shorelines that are equally far.
+- A transect only loses a crossing if one that has priority is in its way by that distance, to within a micrometre. A later transect has priority only if its farthest shoreline is nearer by over a micrometre. An earlier one has it only if its own is no farther, or the two are in one run of distances that are each within a micrometre of the next.
 - Before trimming, each crossing is a place where the transect meets an edge of that survey, and has the survey's date. Each edge that it meets has a crossing, unless that meeting joins on to a nearer one, as where a shoreline runs along the transect.
 - Transects are cast at the given length, toward the given side. Their distances along the smoothed baseline are a spacing apart, to within `spacing_tolerance`, and go on until there's no room for another. On a ring, they stop at least half a spacing short of the first.
 - A returned transect has one warning if the line from its origin back to the drawn baseline meets a survey, and there are no other warnings.

@@ -11,6 +11,7 @@ import ./measuring { Crossing, Transect }
 import ./segment {
   Segment, passes_what_covers, passes_what_it_touches, start_is_covered, start_stops_short,
 }
+import ./ties { has_no_gap, ranks_of }
 
 // A trimmed transect ends at the last shoreline before the conflict, and this holds its new length.
 // If there's no such shoreline, it's dropped.
@@ -144,8 +145,10 @@ fn nearest_first(transects: [Transect]) -> List<Size> {
     }
   }
 
+  // The sort is stable, so those that tie stay in order along the baseline.
+  ranks = ranks_of(transects.map(transect => transect.farthest() else 0.0))
   numbers = List<Size>.filled_by(transects.size, number => number)
-  numbers.sorted_by(number => transects[number].farthest() else 0.0)
+  numbers.sorted_by(number => ranks[number])
 }
 
 // Where a transect, at its full length, first meets the core of another.
@@ -317,16 +320,7 @@ pub spec fn respect_priority(
 // its shoreline is no farther, apart from ties.
 pub spec fn has_priority(one: Transect, other: Transect, cast: [Transect]) -> Bool {
   (reach, other_reach) = (one.farthest() else 0.0, other.farthest() else 0.0)
-  reach + 1e-6 < other_reach or (one.number < other.number and has_no_gap(other_reach, reach, cast))
-}
-
-// From the one distance up to the other, each transect's farthest shoreline is within a micrometre
-// of a farther one.
-pub spec fn has_no_gap(from: F64, to: F64, cast: [Transect]) -> Bool {
-  every one in cast {
-    reach = one.farthest() else 0.0
-    if from <= reach < to {
-      any next in cast { reach < (next.farthest() else 0.0) <= reach + 1e-6 }
-    }
-  }
+  reaches = cast.map(transect => transect.farthest() else 0.0)
+  reach + 1e-6 < other_reach
+    or (one.number < other.number and has_no_gap(other_reach, reach, reaches))
 }
