@@ -235,6 +235,26 @@ test "the earlier of two with equally far shorelines is kept, whichever way the 
   ]
 }
 
+test "a shoreline that all but runs along a transect is listed, whichever way it runs" {
+  points = line([(49.999_999_1, -10.0), (50.000_002, 290.0)])
+  survey = Survey.open(new_year(2020), each(points, points.reversed()))
+  settings = Settings { spacing: 50.0, length: 200.0, shore: :left }
+  transects = cast(line([(0.0, 0.0), (100.0, 0.0)]), [survey], settings).transects
+  expect transects.map(it => it.crossings.map(crossing => crossing.distance.round_to(1)))
+    == [[], [0.0, 83.1], []]
+}
+
+test "one of two transects gives way if they face each other and all but coincide" {
+  baseline = line([(0.0, 0.0), (1000.0, 0.0), (1000.0, 199.999_98), (0.000_000_9, 200.0)])
+  shore = line([(-10.0, 30.0), (900.0, 30.0), (900.0, 180.0), (-10.0, 180.0)])
+  settings = Settings { spacing: 2_199.996_211_25, length: 190.0, shore: :left, smoothing: 0.01 }
+  casting = cast(baseline, [Survey.open(new_year(2020), shore)], settings)
+  expect casting.transects.map(it => it.crossings.map(crossing => crossing.distance.round_to(2)))
+    == [[30.0], [20.0, 170.0]]
+  expect casting.adjustments[0].transect == 0 and casting.adjustments[0].reason.neighbour == 1
+  expect casting.adjustments[0].reason.distance.round() == 155.0
+}
+
 fn winding_line(edit rng: random.Rng, corner: Point, north: F64) -> List<Point> {
   var points = List<Point>()
   for i in 0..60 {
