@@ -42,3 +42,20 @@ pub fn distance_to_line(place: Point, points: [Point]) -> F64 {
 
   nearest
 }
+
+// The places beside a line that generated lines run between, when they should all but coincide with
+// it. They're so many metres along it, and so many tenths of a micrometre to its left.
+pub type Metres = Int where -100 <= it <= 200
+pub type Tenths = Int where -30 <= it <= 30
+pub data Offset { along: Metres, left: Tenths }
+
+// The line runs in this direction from the map's origin.
+pub fn Offset.beside(self, direction: Point) -> Point {
+  direction * F64(@along) + point(-direction.y, direction.x) * (F64(@left) * 1e-7)
+}
+
+// How far along the line is the place where it's crossed on the way from here to there.
+pub fn Offset.crossing_toward(self, other: Offset) -> F64? {
+  if @left * other.left >= 0 { return none }
+  F64(@along * other.left - other.along * @left) / F64(other.left - @left)
+}

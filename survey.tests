@@ -1,4 +1,4 @@
-import ./helpers { Cell, Sketch, line, new_year, point, sketched }
+import ./helpers { Cell, Offset, Sketch, distance_to_line, line, new_year, point, sketched }
 
 const northward = Segment { origin: point(0.0, 0.0), direction: point(0.0, 1.0), length: 100.0 }
 
@@ -76,6 +76,26 @@ test "the distances agree with solving for each edge" (sketch: Sketch, turn: Cel
   for i, distance in expected.sorted_by(distance => distance) {
     expect found[i].is_near(distance, 1e-9)
   }
+}
+
+test "a shoreline that all but coincides with the segment is listed just if it touches" (
+  a: Offset,
+  b: Offset,
+) {
+  direction = each(point(0.0, 1.0), point(-0.6, -0.8))
+  points = [a.beside(direction), b.beside(direction)]
+  ends = [point(0.0, 0.0), direction * 100]
+  found = distances(points, Segment { ..northward, direction })
+  expect found.all(distance => distance_to_line(direction * distance, points) < 1.01e-6)
+
+  // It's listed no farther out than it crosses, so trimming can't leave a crossing unlisted.
+  if a.crossing_toward(b) is some(crossing) and 0.0 <= crossing <= 100.0 {
+    expect found.first() is some(first) and first < crossing + 1e-3
+  }
+
+  touches = points.any(place => distance_to_line(place, ends) < 0.99e-6)
+    or ends.any(place => distance_to_line(place, points) < 0.99e-6)
+  if touches { expect not found.is_empty() }
 }
 
 // To four places. Also checks that it's the same with the points listed backward.

@@ -1,4 +1,4 @@
-import ./helpers { Cell, new_year, point }
+import ./helpers { Cell, Offset, new_year, point }
 import ./measuring { Crossing }
 
 const north = point(0.0, 1.0)
@@ -175,4 +175,28 @@ test "moving shorelines by under a micrometre doesn't change which transect give
   rounded = numbered(List.filled_by(grid.size, i => grid[i].in_metres(F64(errors[i]) * 1e-9)))
   expect untangle(rounded).0.map(transect => (transect.number, transect.crossings.size))
     == untangle(exact).0.map(transect => (transect.number, transect.crossings.size))
+}
+
+test "two transects that all but coincide never cross before a shoreline that's kept" (
+  from: Offset,
+  toward: Offset,
+  first: Shores,
+  second: Shores,
+) {
+  if from.along == toward.along { return }
+  direction = each(north, point(-0.6, -0.8))
+  span = toward.beside(direction) - from.beside(direction)
+  (kept, _) = untangle(numbered([
+    (point(0.0, 0.0), direction, first.map(shore => F64(shore) * 10.0)),
+    (from.beside(direction), span / span.length(), second.map(shore => F64(shore) * 10.0)),
+  ]))
+
+  // These are how far along each one their lines cross.
+  along_one = from.crossing_toward(toward) else return
+  along_other = (along_one - F64(from.along)).abs()
+  [one, other] = kept else return
+  if 0.0 <= along_one <= one.length and along_other <= other.length {
+    expect one.crossings.all(crossing => crossing.distance < along_one + 1e-3)
+    expect other.crossings.all(crossing => crossing.distance < along_other + 1e-3)
+  }
 }
