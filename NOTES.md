@@ -2,10 +2,10 @@
 
 ## Rules that must always hold
 1. Every transect starts on the smoothed baseline, at a right angle to it, one spacing along it from the one before, to within a millimetre. On a ring, the gap from the last to the first is from a half to one and a half spacings.
-2. No two transects that I get back cross before the farthest shoreline that either reaches.
+2. No two transects that I get back cross before the farthest shoreline that either reaches, however nearly they coincide.
 3. A restricted survey's points never appear in a result or a message. Only distances along transects come out, and they're exact. So its positions have no slant. A warning gives nothing of a restricted survey but its position in my list and its date.
 4. The distances on each transect are listed in order of survey date.
-5. Every place where a returned transect crosses a shoreline is listed, and nothing else is.
+5. Every place where a returned transect crosses a shoreline is listed, however nearly they coincide, and nothing else is.
 6. No transect is shortened or left out unless I'm told why, and the neighbour that's named really is in its way.
 7. A transect keeps every crossing that's short of its conflict, and I'm told exactly how many it lost.
 8. I'm warned of every returned transect that starts across a shoreline from the baseline that I drew, and of no other.
@@ -23,6 +23,7 @@
 - The smoothed baseline is made of straight edges, with at least about 16 to a spacing where it bends. So on a steady bend, two neighbours meet within about 6% of where true right angles to the curve would.
 - The first transect is at the start of the smoothed baseline. What's left after the last whole spacing has none. On a ring, there's also none within half a spacing of getting back to the first.
 - A shoreline that touches a transect, to within a micrometre, counts as crossing it. One that runs along a transect gives two distances, where it joins and where it leaves. If the transect is trimmed between the two, only the nearer is kept.
+- A shoreline that touches a transect's line at a surveyed point, and only crosses it farther on, runs along it from the one place to the other. If they're within a tenth of a millimetre, it has just one distance, which is the point's. One that meets the line only beyond the transect's ends runs along whatever part of the transect it's within a micrometre of.
 - Crossings with the same date are in the order that their surveys were given, and then nearest first.
 - Two transects that only touch count as crossing.
 - Only one of two conflicting transects gives way.

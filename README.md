@@ -155,7 +155,7 @@ The angle to one edge is only tested, by examples and against another formula, a
 - A restricted survey gives the same distances as an open one would.
 
 **Where the proofs stop:**
-- "Crosses" and "meets" mean that the package's own functions find that two segments touch and that their bounding boxes overlap. Two transects cross if each is found to touch the other. That those functions agree with true geometry is only tested.
+- "Crosses" and "meets" mean that the package's own functions find that two segments touch and that their bounding boxes overlap. Two transects cross if each is found to be crossed by the other, or touched by one of its ends. That those functions agree with true geometry is only tested, on grids and on lines that all but coincide.
 - Measuring a baseline is only tested: its length, whether it's a ring, and the point and the heading at a distance along it. The rules on spacing and on too many spacings take those as right. So it's only tested that the origins themselves are a spacing apart.
 - The spacing is proved for a smoothed baseline of up to 200,000 km, which is twice the longest that you can draw. That smoothing never lengthens a line is only tested.
 - A warning's line back to the drawn baseline is only partly proved. It's proved that the nearest edge is found, to within a micrometre, supposing that the baseline is in range and each edge's distance is a number. The rest is only tested: the nearest place on an edge, the choice between equally near places, the line to that place, and that an origin within a micrometre has no warning.

@@ -5,6 +5,10 @@ part proofs/segment
 import ./bounds { Bounds, covers_what_is_between, holds_its_ends, is_between }
 import ./geometry { Point, touching }
 
+// A surveyed point that touches a segment stands for its edge's crossing if that's this near.
+// Otherwise a corner at the end of a steep edge would be listed twice.
+const corner_leeway = 1e-4
+
 // The direction is a unit vector.
 pub data Segment { origin: Point, direction: Point, length: F64 }
   where is_drawable(origin, direction, length)
@@ -49,34 +53,69 @@ fn Segment.is_beside(self, box: Bounds) -> Bool {
 // How far along this segment it first touches the other one.
 pub fn Segment.distance_to(self, other: Segment) -> F64? {
   if not @bounds().overlaps(other.bounds()) { return none }
-  @contact(other.origin, other.end())?.near
+  @contact(other.origin, other.end(), leeway: touching)?.near
 }
 
 // Where the straight line between two points touches this segment.
-pub fn Segment.contact(self, a: Point, b: Point) -> Stretch? {
+pub fn Segment.contact(self, a: Point, b: Point, leeway: F64 = corner_leeway) -> Stretch? {
   claim if result is some(stretch) { @holds(stretch) }
 
-  found = try @contact_if_endless(a, b)
-  if not (found.near <= @length + touching and found.far >= -touching) { return none }
+  found = try @contact_if_endless(a, b, leeway)
+  if @reaches(found) { return @clipped(found) }
 
-  // What's just off an end touches that end.
-  Stretch { near: found.near.clamp(0.0, @length), far: found.far.clamp(0.0, @length) }
+  // At a shallow angle, what meets the line far beyond an end may still run alongside the segment.
+  close = @alongside(a, b)
+  if close.near <= @length and close.far >= 0.0 { @clipped(close) } else { none }
+}
+
+// What's just off an end touches that end.
+fn Segment.reaches(self, stretch: Stretch) -> Bool {
+  stretch.near <= @length + touching and stretch.far >= -touching
+}
+
+fn Segment.clipped(self, stretch: Stretch) -> Stretch {
+  Stretch { near: stretch.near.clamp(0.0, @length), far: stretch.far.clamp(0.0, @length) }
 }
 
 // Each point's side is worked out by itself, so two edges that share a point agree on it, and a
 // segment can't slip between them.
-fn Segment.contact_if_endless(self, a: Point, b: Point) -> Stretch? {
-  (along_a, along_b) = (@along(a), @along(b))
+fn Segment.contact_if_endless(self, a: Point, b: Point, leeway: F64) -> Stretch? {
   (left_a, left_b) = (@leftward(a), @leftward(b))
   match (left_a.abs() <= touching, left_b.abs() <= touching) {
-    (true, true) => Stretch { near: min(along_a, along_b), far: max(along_a, along_b) }
-    (true, false) => only_at(along_a)
-    (false, true) => only_at(along_b)
+    (true, true) => between(@along(a), @along(b))
+    (true, false) => @contact_from(a, b, leeway)
+    (false, true) => @contact_from(b, a, leeway)
     (false, false) => {
       if (left_a > 0.0) == (left_b > 0.0) { return none }
-      only_at(along_a + (along_b - along_a) * (left_a / (left_a - left_b)))
+      only_at(@passing(a, b, 0.0))
     }
   }
+}
+
+// A line that touches at its start may go on a long way before it crosses to the other side.
+fn Segment.contact_from(self, start: Point, end: Point, leeway: F64) -> Stretch {
+  touch = @along(start)
+  if (@leftward(start) > 0.0) == (@leftward(end) > 0.0) { return only_at(touch) }
+
+  crossing = @passing(start, end, 0.0)
+  if (crossing - touch).abs() > leeway { between(touch, crossing) } else { only_at(touch) }
+}
+
+// Where the line from a to b is within a micrometre of this segment's line, given that they meet.
+fn Segment.alongside(self, a: Point, b: Point) -> Stretch {
+  between(@joining(a, b), @joining(b, a))
+}
+
+fn Segment.joining(self, start: Point, end: Point) -> F64 {
+  left = @leftward(start)
+  if left.abs() <= touching { return @along(start) }
+  @passing(start, end, left.clamp(-touching, touching))
+}
+
+// How far along this segment the line from a to b is at that distance to its left.
+fn Segment.passing(self, a: Point, b: Point, left: F64) -> F64 {
+  share = (@leftward(a) - left) / (@leftward(a) - @leftward(b))
+  @along(a) + (@along(b) - @along(a)) * share
 }
 
 // Its slant, in degrees, to the straight line between two different points.
@@ -87,6 +126,8 @@ pub fn Segment.slant_to(self, a: Point, b: Point) -> F64 {
 }
 
 fn only_at(distance: F64) -> Stretch { Stretch { near: distance, far: distance } }
+
+fn between(a: F64, b: F64) -> Stretch { Stretch { near: min(a, b), far: max(a, b) } }
 
 fn Segment.along(self, point: Point) -> F64 { @direction.dot(point - @origin) }
 
@@ -101,7 +142,14 @@ pub spec fn Stretch.continues(self, nearer: Stretch) -> Bool {
   nearer.near < @near <= nearer.far + 1e-6
 }
 
-// Each is found to touch the other, as they are whenever they share a point.
+// Each is found to run into the other, as they are whenever they share a point.
 pub spec fn Segment.crosses(self, other: Segment) -> Bool {
-  @distance_to(other) is not none and other.distance_to(self) is not none
+  @runs_into(other) and other.runs_into(self)
+}
+
+// The other crosses this one, or has an end that touches it.
+pub spec fn Segment.runs_into(self, other: Segment) -> Bool {
+  @bounds().overlaps(other.bounds())
+    and @contact_if_endless(other.origin, other.end(), touching) is some(found)
+    and @reaches(found)
 }

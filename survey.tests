@@ -30,6 +30,11 @@ test "a surveyed point on the segment counts once" {
   expect distances(line([(10.0, 20.0), (1e-9, 25.0)])) == [25.0]
 }
 
+test "a corner that's within a micrometre counts once, even if its edges are steep" {
+  x = each(0.9e-6, -0.9e-6)
+  expect distances(line([(-1.0, 5.0), (x, 25.0), (1.0, 45.0)])) == [25.0]
+}
+
 test "a spit is crossed on both sides, and then the shore behind it" {
   spit = line([(9.0, 70.0), (-9.0, 70.0), (-9.0, 30.0), (5.0, 30.0), (5.0, 20.0), (-9.0, 20.0)])
   expect distances(spit) == [20.0, 30.0, 70.0]

@@ -80,6 +80,14 @@ test "two that face each other on one line conflict only where they overlap" {
   expect untangle(facing).0.map(transect => transect.length) == [70.0, 45.0]
 }
 
+test "two that face each other conflict if they only touch, however shallow the angle" {
+  slanting = point(-1.0, 1e-8)
+  facing = numbered([(point(0.0, 0.0), east, [5.0, 95.0]), (point(110.0, 5e-7), slanting, [90.0])])
+  expect messages(facing) == [
+    "transect 0 was trimmed to 5.00 m, losing 1 shoreline crossing: it would cross transect 1 at 60.00 m",
+  ]
+}
+
 test "a stray transect gives way to all those that it would pass" {
   transects = numbered([
     (point(0.0, 10.0), east, [95.0]),

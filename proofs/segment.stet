@@ -1,5 +1,5 @@
-// However the floats round, shortening a segment can't make it touch anything new, and it touches
-// nothing in a box that it doesn't pass through.
+// However the floats round, shortening a segment can't make it run into anything new, and it
+// touches nothing in a box that it doesn't pass through.
 
 part of segment
 
@@ -30,7 +30,7 @@ pub proof fn start_stops_short(start: Segment, whole: Segment, other: Segment) {
   require start.is_start_of(whole)
   require if whole.distance_to(other) is some(distance) { start.length + touching < distance }
 
-  claim start.distance_to(other) is none
+  claim not start.runs_into(other)
 
   start_is_covered(start, whole)
   start_has_no_contact(start, whole, other.origin, other.end())
@@ -39,18 +39,22 @@ pub proof fn start_stops_short(start: Segment, whole: Segment, other: Segment) {
 proof fn start_has_no_contact(start: Segment, whole: Segment, a: Point, b: Point) {
   require start.is_start_of(whole)
 
-  claim if start.contact(a, b) is not none {
-    whole.contact(a, b) is some(stretch) and stretch.near <= start.length + touching
+  claim if start.contact_if_endless(a, b, touching) is some(found) and start.reaches(found) {
+    whole.contact(a, b, touching) is some(stretch) and stretch.near <= start.length + touching
   }
 
-  prove identical(start.contact_if_endless(a, b), whole.contact_if_endless(a, b))
+  prove identical(
+    start.contact_if_endless(a, b, touching),
+    whole.contact_if_endless(a, b, touching),
+  )
   prove 0.0 <= start.length + touching <= whole.length + touching
 }
 
 pub proof fn passes_what_it_touches(segment: Segment, a: Point, b: Point) {
   require not a.has_nan(), not b.has_nan()
 
-  claim if Bounds.around(a, b).overlaps(segment.bounds()) and segment.contact(a, b) is not none {
+  claim if Bounds.around(a, b).overlaps(segment.bounds())
+      and (segment.contact(a, b) is not none or segment.contact(a, b, touching) is not none) {
     segment.passes_through(Bounds.around(a, b))
   }
 

@@ -128,7 +128,7 @@ proof fn fits_among(found: Transect?, transect: Transect, cores: [Transect?]) {
     start_is_covered(core.segment(), transect.reach())
     prove every neighbour in 0..cores.size {
       if neighbour != transect.number and cores[neighbour] is some(other) {
-        core.segment().distance_to(other.segment()) is none
+        not core.segment().runs_into(other.segment())
       }
     } by {
       if neighbour != transect.number and cores[neighbour] is some(other) {
