@@ -54,7 +54,40 @@ fn straight_coast() -> Coast {
   }
 }
 
+// An oval island, or a share of the way round one as at a headland, turned by so many degrees.
+data Oval { long: F64, short: F64, turn: F64, waves: F64 = 0.0, share: F64 = 1.0 }
+
+fn Oval.outline(self, inland: F64) -> List<Point> {
+  ahead = Point { x: @turn.to_radians().cos(), y: @turn.to_radians().sin() }
+  List.filled_by(3601, i => {
+    angle = tau * @share * F64(i) / 3600.0
+    margin = @waves * (23.0 * angle).sin() - inland
+    centre
+      + ahead * ((@long + margin) * angle.cos())
+      + Point { x: -ahead.y, y: ahead.x } * ((@short + margin) * angle.sin())
+  })
+}
+
+const ovals = [
+  Oval { long: 20_000.0, short: 10_000.0, turn: 0.0 },
+  Oval { long: 20_000.0, short: 10_000.0, turn: 30.0, waves: 300.0 },
+  Oval { long: 16_000.0, short: 16_000.0, turn: 0.0, waves: 20.0 },
+  Oval { long: 25_000.0, short: 4000.0, turn: 135.0, waves: 50.0 },
+  Oval { long: 30_000.0, short: 15_000.0, turn: 250.0, waves: 100.0, share: 0.7 },
+]
+
+// Each has about as many transects as the round island.
+fn keeps_up(oval: Oval) -> Bool {
+  [(200.0, 1e8), (3000.0, 25_000.0)].all(((offshore, length)) => {
+    shorelines = [0.0, 10.0, 20.0].map(retreat => oval.outline(offshore + retreat))
+    coast = Coast { baseline: oval.outline(0.0), shorelines }
+    cast_in_time("{oval}, {offshore} m out", coast, length) is not none
+  })
+}
+
 fn main() -> u8 {
+  if not ovals.all(keeps_up) { return 1 }
+
   straight = cast_in_time("the straight coast", straight_coast(), 5500.0) else return 1
   are_measured = straight.transects.all(transect => {
     transect.crossings.size == 1 and transect.crossings[0].distance.is_near(5000.0, 1e-6)
