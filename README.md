@@ -169,4 +169,9 @@ The code that seals and measures a shoreline does see its points. It can't log o
 
 **Only tested,** by examples, against separately written geometry on generated coasts, and against plain models of trimming and of the warnings: the smoothing; that origins lie on the smoothed baseline, at right angles, and turn evenly round a bend; that no crossing is listed twice; the far end of a shoreline that runs along a transect; the order of crossings with one date; that the conflict which is named is the first; the wording of messages; and that a valid baseline and settings are accepted.
 
-test/long_coast.stet casts 115,000 transects against two million surveyed points, in about 2 seconds and 550 MB. Asking for their rates instead takes about as long, or a third longer if the surveys are open and so have slants, and 700 MB. A cast takes about as long with any `length`, or with the shorelines in thousands of pieces, which test/costly_inputs.stet checks on a shorter coast. test/many_warnings.stet gives 49,000 warnings on a baseline of half a million points, also in about 2 seconds. test/most_transects.stet casts the 1,000,001 that are allowed, with no surveys, in about a second and 300 MB. Memory also grows with the crossings, so nearly a million on the long coast take 30 seconds and 3.7 GB.
+test/long_coast.stet casts 115,000 transects against two million surveyed points, in about 2 seconds and 550 MB. Asking for their rates instead takes about as long, or a third longer if the surveys are open and so have slants, and 700 MB. A cast takes about as long with any `length`, or with the shorelines in thousands of pieces, which test/costly_inputs.stet checks on a shorter coast. test/long_transects.stet casts 100,000 transects right across islands of several shapes, in 1 to 4 seconds each, against about 1 with a short `length`. test/many_warnings.stet gives 49,000 warnings on a baseline of half a million points, also in about 2 seconds. test/most_transects.stet casts the 1,000,001 that are allowed, with no surveys, in about a second and 300 MB. Memory also grows with the crossings, so nearly a million on the long coast take 30 seconds and 3.7 GB.
+
+Long transects are still slow on these shapes, where neighbours differ too much to be ruled out together. The times are for a spacing of 1 and a `length` of 5,500:
+- A baseline that winds back and forth, or round and round, within a `length` of itself. A zigzag of 1,000 legs, 100 km in all, takes about 50 seconds.
+- A shoreline whose distance jumps by kilometres every few transects, like a comb. 20 km of that take about 7 seconds.
+- A shaky baseline with too little smoothing, so that the transects point every way. 100 km take about 5 seconds.

@@ -54,11 +54,6 @@ internal fn Transect.segment(self) -> Segment {
   Segment { origin: @origin, direction: @direction, length: @length }
 }
 
-// As far as its core can go.
-internal fn Transect.reach(self) -> Segment {
-  Segment { origin: @origin, direction: @direction, length: @farthest() else 0.0 }
-}
-
 // The part up to the farthest shoreline, which is all that measures anything.
 internal fn Transect.core(self) -> Transect? {
   claim if @is_well_formed() and result is some(core) { core.is_core_of(self) }

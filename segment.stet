@@ -103,18 +103,19 @@ fn Segment.contact_from(self, start: Point, end: Point, leeway: F64) -> Stretch 
 
 // Where the line from a to b is within a micrometre of this segment's line, given that they meet.
 fn Segment.alongside(self, a: Point, b: Point) -> Stretch {
-  between(@joining(a, b), @joining(b, a))
+  between(@alongside_toward(a, a, b), @alongside_toward(b, a, b))
 }
 
-fn Segment.joining(self, start: Point, end: Point) -> F64 {
-  left = @leftward(start)
-  if left.abs() <= touching { return @along(start) }
-  @passing(start, end, left.clamp(-touching, touching))
+// The end of that stretch that's toward one end of the line.
+fn Segment.alongside_toward(self, end: Point, a: Point, b: Point) -> F64 {
+  left = @leftward(end)
+  if left.abs() <= touching { @along(end) } else { @passing(a, b, left.clamp(-touching, touching)) }
 }
 
 // How far along this segment the line from a to b is at that distance to its left.
-fn Segment.passing(self, a: Point, b: Point, left: F64) -> F64 {
-  share = (@leftward(a) - left) / (@leftward(a) - @leftward(b))
+// `Sheaf.least_distance` follows these steps, so they have to change together.
+pub fn Segment.passing(self, a: Point, b: Point, left: F64) -> F64 {
+  share = (@leftward(a) - left).abs() / (@leftward(a) - @leftward(b)).abs()
   @along(a) + (@along(b) - @along(a)) * share
 }
 
@@ -129,9 +130,9 @@ fn only_at(distance: F64) -> Stretch { Stretch { near: distance, far: distance }
 
 fn between(a: F64, b: F64) -> Stretch { Stretch { near: min(a, b), far: max(a, b) } }
 
-fn Segment.along(self, point: Point) -> F64 { @direction.dot(point - @origin) }
+pub fn Segment.along(self, point: Point) -> F64 { @direction.dot(point - @origin) }
 
-fn Segment.leftward(self, point: Point) -> F64 { @direction.turned_left().dot(point - @origin) }
+pub fn Segment.leftward(self, point: Point) -> F64 { @direction.turned_left().dot(point - @origin) }
 
 pub spec fn Segment.holds(self, stretch: Stretch) -> Bool {
   0.0 <= stretch.near <= @length and 0.0 <= stretch.far <= @length

@@ -5,6 +5,7 @@
 
 pub module
 
+import ./core_index
 import ./figures
 import ./geometry { largest_distance, touching }
 import ./measuring { is_in_date_order, lists_distances, measure }
@@ -29,7 +30,7 @@ pub type Transect = measuring.Transect
 pub type Crossing = measuring.Crossing
 pub type Adjustment = untangling.Adjustment
 pub type Action = untangling.Action
-pub type Conflict = untangling.Conflict
+pub type Conflict = core_index.Conflict
 pub type Warning = warning.Warning
 pub type CrossedSurvey = warning.CrossedSurvey
 pub type Choice = positions.Choice

@@ -5,21 +5,15 @@
 
 part proofs/untangling
 
-import ./bounds_tree { BoundsTree }
+import ./core_index { Conflict, CoreIndex, is_met_at }
 import ./geometry { Point, touching }
 import ./measuring { Crossing, Transect }
-import ./segment {
-  Segment, passes_what_covers, passes_what_it_touches, start_is_covered, start_stops_short,
-}
+import ./segment { start_stops_short }
 import ./ties { has_no_gap, ranks_of }
 
 // A trimmed transect ends at the last shoreline before the conflict, and this holds its new length.
 // If there's no such shoreline, it's dropped.
 pub type Action = trimmed(F64) | dropped
-
-// At this distance from its origin, a transect would have crossed the neighbour with this number,
-// before the neighbour's farthest shoreline. The neighbour is always among those returned.
-pub data Conflict { neighbour: Size, distance: F64 }
 
 pub data Adjustment {
   transect: Size,
@@ -54,8 +48,8 @@ pub fn untangle(transects: [Transect]) -> (List<Transect>, List<Adjustment>) {
   claim are_called_for(transects, result.0, result.1)
   claim respect_priority(transects, result.0, result.1)
 
-  tree = BoundsTree.new(transects.map(transect => transect.reach().bounds()))
-  cores = settle_cores(transects, tree)
+  index = settle_cores(transects)
+  cores = index.cores
   var kept = List<Transect>(), adjustments = List<Adjustment>()
   for number, transect in transects {
     invariant every done in kept { done.number < number and is_clear(done, cores) }
@@ -81,7 +75,7 @@ pub fn untangle(transects: [Transect]) -> (List<Transect>, List<Adjustment>) {
       }
     }
 
-    if first_conflict(transect, cores, tree) is some(reason) {
+    if index.first_conflict(transect) is some(reason) {
       if cores[number] is some(core) { kept.push(core) }
       adjustments.push(describe(transect, cores[number], reason))
     } else {
@@ -99,35 +93,35 @@ pub fn untangle(transects: [Transect]) -> (List<Transect>, List<Adjustment>) {
 // that runs along the coast gives way, and doesn't cut off all those that it passes.
 //
 // A core is final once it's given, so nothing gives way to a part that's removed later.
-fn settle_cores(transects: [Transect], tree: BoundsTree) -> List<Transect?> {
-  proved require are_as_cast(transects), is_tree_of(tree, transects)
+fn settle_cores(transects: [Transect]) -> CoreIndex {
+  proved require are_as_cast(transects)
 
-  claim are_cores_of(result, transects) and are_covered(result, tree) and are_apart(result)
-  claim every transect in transects { is_settled(transect, transects, result) }
+  claim are_cores_of(result.cores, transects) and are_apart(result.cores)
+  claim every transect in transects { is_settled(transect, transects, result.cores) }
 
-  var cores = List<Transect?>.filled(transects.size, none)
+  var index = CoreIndex.new(transects.size)
   order = nearest_first(transects)
   for done, number in order {
-    invariant are_cores_of(cores, transects) and are_covered(cores, tree) and are_apart(cores)
-    invariant every turn in 0..done { is_settled(transects[order[turn]], transects, cores) }
-    invariant every turn in done..order.size { cores[order[turn]] is none }
+    invariant are_cores_of(index.cores, transects) and are_apart(index.cores)
+    invariant every turn in 0..done { is_settled(transects[order[turn]], transects, index.cores) }
+    invariant every turn in done..order.size { index.cores[order[turn]] is none }
 
     transect = transects[number]
-    prove every other in 0..cores.size {
-      if cores[other] is not none { has_priority(transects[other], transect, transects) }
+    prove every other in 0..index.cores.size {
+      if index.cores[other] is not none { has_priority(transects[other], transect, transects) }
     }
 
-    core = match first_conflict(transect, cores, tree) {
+    found = match index.first_conflict(transect) {
       some(conflict) => transect.core_before(conflict.distance)
       none => transect.core()
     }
 
-    proof fits_among(core, transect, cores)
-    cores[number] = core
-    prove is_settled(transect, transects, cores)
+    proof fits_among(found, transect, index.cores)
+    if found is some(core) { index.add(number, core) }
+    prove is_settled(transect, transects, index.cores)
   }
 
-  cores
+  index
 }
 
 fn nearest_first(transects: [Transect]) -> List<Size> {
@@ -149,33 +143,6 @@ fn nearest_first(transects: [Transect]) -> List<Size> {
   ranks = ranks_of(transects.map(transect => transect.farthest() else 0.0))
   numbers = List<Size>.filled_by(transects.size, number => number)
   numbers.sorted_by(number => ranks[number])
-}
-
-// Where a transect, at its full length, first meets the core of another.
-fn first_conflict(transect: Transect, cores: [Transect?], tree: BoundsTree) -> Conflict? {
-  proved require are_covered(cores, tree)
-
-  claim if result is some(conflict) { is_met_at(transect, cores, conflict) }
-  claim every neighbour in 0..cores.size {
-    if neighbour != transect.number
-        and cores[neighbour] is some(core)
-        and transect.segment().distance_to(core.segment()) is some(distance) {
-      result is some(conflict) and conflict.distance <= distance
-    }
-  }
-
-  whole = transect.segment()
-  proof passes_what_it_meets(whole, cores, tree)
-  var first: Conflict? = none
-  for neighbour in tree.along(whole) {
-    if neighbour == transect.number { continue }
-    core = cores[neighbour] else continue
-    distance = whole.distance_to(core.segment()) else continue
-    if first is some(conflict) and conflict.distance <= distance { continue }
-    first = Conflict { neighbour, distance }
-  }
-
-  first
 }
 
 fn describe(transect: Transect, remainder: Transect?, reason: Conflict) -> Adjustment {
@@ -276,15 +243,6 @@ pub spec fn are_called_for(cast: [Transect], kept: [Transect], adjustments: [Adj
         adjustment.reason.is_between(cast[adjustment.transect], neighbour)
       }
   }
-}
-
-// The transect as it was cast meets this neighbour there, before the neighbour's farthest
-// shoreline.
-pub spec fn Conflict.is_between(self, whole: Transect, neighbour: Transect) -> Bool {
-  neighbour.number == @neighbour
-    and neighbour.number != whole.number
-    and neighbour.core() is some(core)
-    and whole.segment().distance_to(core.segment()) == some(@distance)
 }
 
 pub spec fn Adjustment.spares_the_rest(self, whole: Transect) -> Bool {

@@ -9,7 +9,7 @@ pub spec fn Segment.is_start_of(self, whole: Segment) -> Bool {
     and @length <= whole.length
 }
 
-pub proof fn start_is_covered(start: Segment, whole: Segment) {
+proof fn start_is_covered(start: Segment, whole: Segment) {
   require start.is_start_of(whole)
 
   claim whole.bounds().covers(start.bounds())
@@ -53,8 +53,7 @@ proof fn start_has_no_contact(start: Segment, whole: Segment, a: Point, b: Point
 pub proof fn passes_what_it_touches(segment: Segment, a: Point, b: Point) {
   require not a.has_nan(), not b.has_nan()
 
-  claim if Bounds.around(a, b).overlaps(segment.bounds())
-      and (segment.contact(a, b) is not none or segment.contact(a, b, touching) is not none) {
+  claim if Bounds.around(a, b).overlaps(segment.bounds()) and segment.contact(a, b) is not none {
     segment.passes_through(Bounds.around(a, b))
   }
 

@@ -2,19 +2,6 @@
 
 part of untangling
 
-spec fn are_covered(cores: [Transect?], tree: BoundsTree) -> Bool {
-  cores.size == tree.boxes.size and every number in 0..cores.size {
-    if cores[number] is some(core) { tree.boxes[number].covers(core.segment().bounds()) }
-  }
-}
-
-spec fn is_met_at(transect: Transect, cores: [Transect?], conflict: Conflict) -> Bool {
-  conflict.neighbour < cores.size
-    and conflict.neighbour != transect.number
-    and cores[conflict.neighbour] is some(core)
-    and transect.segment().distance_to(core.segment()) == some(conflict.distance)
-}
-
 // It has lost only the shorelines from where it meets this neighbour, which has priority.
 spec fn gave_way_to(
   transect: Transect,
@@ -66,12 +53,6 @@ proof fn gave_way_to_kept(
   claim respect_priority(cast, kept, adjustments)
 }
 
-spec fn is_tree_of(tree: BoundsTree, transects: [Transect]) -> Bool {
-  tree.boxes.size == transects.size and every number, transect in transects {
-    identical(tree.boxes[number], transect.reach().bounds())
-  }
-}
-
 spec fn are_cores_of(cores: [Transect?], transects: [Transect]) -> Bool {
   cores.size == transects.size and every number in 0..cores.size {
     if cores[number] is some(core) { core.is_core_of(transects[number]) }
@@ -119,13 +100,9 @@ proof fn fits_among(found: Transect?, transect: Transect, cores: [Transect?]) {
     }
   }
 
-  claim if found is some(core) {
-    transect.reach().bounds().covers(core.segment().bounds())
-      and crosses_no_other(core, transect.number, cores)
-  }
+  claim if found is some(core) { crosses_no_other(core, transect.number, cores) }
 
   if found is some(core) {
-    start_is_covered(core.segment(), transect.reach())
     prove every neighbour in 0..cores.size {
       if neighbour != transect.number and cores[neighbour] is some(other) {
         not core.segment().runs_into(other.segment())
@@ -134,22 +111,6 @@ proof fn fits_among(found: Transect?, transect: Transect, cores: [Transect?]) {
       if neighbour != transect.number and cores[neighbour] is some(other) {
         start_stops_short(core.segment(), transect.segment(), other.segment())
       }
-    }
-  }
-}
-
-// So a search of the tree misses no core that the segment meets.
-proof fn passes_what_it_meets(whole: Segment, cores: [Transect?], tree: BoundsTree) {
-  require are_covered(cores, tree)
-
-  claim every number in 0..cores.size {
-    if cores[number] is some(core) and whole.distance_to(core.segment()) is not none {
-      whole.passes_through(tree.boxes[number])
-    }
-  } by {
-    if cores[number] is some(core) {
-      passes_what_it_touches(whole, core.origin, core.segment().end())
-      passes_what_covers(whole, core.segment().bounds(), tree.boxes[number])
     }
   }
 }

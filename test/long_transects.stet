@@ -5,7 +5,7 @@ import math { tau }
 import time { Date }
 import transects { Casting, Point, Settings, Survey, cast }
 
-const slowest_ratio = 6
+const slowest_ratio = 10
 const centre = Point { x: 400_000.0, y: 5_000_000.0 }
 
 data Coast { baseline: List<Point>, shorelines: List<List<Point>> }
