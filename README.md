@@ -145,7 +145,7 @@ If an entry's greatest slant rounds to more than 45 degrees, its sentence ends b
 - The summary counts just the entries that have no date left out and positions that span 365 days or more. Its three counts and its lowest trend are true of the entries, and it has a mean just when a transect is counted.
 - If `cast` would refuse the call, so does `cast_rates`, with the same error. Otherwise it refuses just when there isn't one uncertainty for each survey, or one is out of range, and then it names the first that's out of range.
 
-The values of the trend, its standard error, the end-point rate's uncertainty and the mean trend are only tested, by examples and against a fit that uses other formulas. That every figure is finite is checked on every call, which would panic otherwise, and is tested at the ends of the ranges of dates, distances and uncertainties.
+That the length is doubled rightly to look for shorelines beyond it is only tested. The values of the trend, its standard error, the end-point rate's uncertainty and the mean trend are only tested, by examples and against a fit that uses other formulas. That every figure is finite is checked on every call, which would panic otherwise, and is tested at the ends of the ranges of dates, distances and uncertainties.
 
 The angle to one edge is only tested, by examples and against another formula, and so is that reversing a survey's points doesn't change a slant. That a slant is from 0 to 90 is checked on every call, which would panic otherwise, and is tested close to both ends.
 

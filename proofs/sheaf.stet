@@ -17,8 +17,6 @@ pub proof fn meets_no_nearer(segment: Segment, sheaf: Sheaf, member: Segment) {
   if origins.is_to_one_side()
       and ends.is_to_one_side()
       and segment.distance_to(member) is some(distance) {
-    (left_a, left_b) = (segment.leftward(a), segment.leftward(b))
-    prove not left_a.abs() <= touching and not left_b.abs() <= touching
     meets_in_passing(segment, a, b)
     if (origins.low > touching) != (ends.low > touching) {
       passes_no_nearer(segment, sheaf, a, b, 0.0)
@@ -28,6 +26,7 @@ pub proof fn meets_no_nearer(segment: Segment, sheaf: Sheaf, member: Segment) {
   }
 }
 
+// A line whose ends don't touch the segment's line can only meet it on the way across.
 proof fn meets_in_passing(segment: Segment, a: Point, b: Point) {
   spec left_a = segment.leftward(a)
   spec left_b = segment.leftward(b)
@@ -39,6 +38,11 @@ proof fn meets_in_passing(segment: Segment, a: Point, b: Point) {
       and (is_clipped_to(segment.passing(a, b, 0.0), stretch.near, segment.length)
         or is_clipped_to(segment.passing(a, b, touching), stretch.near, segment.length)
         or is_clipped_to(segment.passing(a, b, -touching), stretch.near, segment.length))
+  }
+
+  // Without this, the proof takes a long search.
+  prove if left_a.is_nan() or left_b.is_nan() {
+    every left: F64 { segment.passing(a, b, left).is_nan() }
   }
 }
 
@@ -129,10 +133,7 @@ proof fn is_a_difference(one: Extent, other: Extent, a: F64, b: F64) {
     prove not a - b < a - other.high
   }
 
-  if a <= one.high and other.low <= b {
-    prove not a - other.low < a - b
-    prove not one.high - other.low < a - other.low
-  }
+  if a <= one.high and other.low <= b { prove not one.high - other.low < a - other.low }
 }
 
 proof fn steps_no_nearer(
@@ -167,10 +168,7 @@ proof fn term_keeps_order(factor: F64, origin: F64, low: F64, high: F64) {
 proof fn sum_keeps_order(low_a: F64, low_b: F64, a: F64, b: F64) {
   claim if not a < low_a and not b < low_b { not a + b < low_a + low_b }
 
-  if low_a <= a and low_b <= b {
-    prove not a + low_b < low_a + low_b
-    prove not a + b < a + low_b
-  }
+  if low_a <= a and low_b <= b { prove not a + low_b < low_a + low_b }
 }
 
 proof fn product_keeps_order(low_a: F64, extreme: F64, a: F64, b: F64) {
