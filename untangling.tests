@@ -80,6 +80,12 @@ test "two that face each other on one line conflict only where they overlap" {
   expect untangle(facing).0.map(transect => transect.length) == [70.0, 45.0]
 }
 
+test "two that face each other both keep shorelines that are over a micrometre apart" {
+  facing =
+    numbered([(point(0.0, 0.0), east, [20.0 - 103e-9]), (point(30.0, 0.0), west, [10.0 - 898e-9])])
+  expect untangle(facing).0.map(transect => transect.crossings.size) == [1, 1]
+}
+
 test "two that face each other conflict if they only touch, however shallow the angle" {
   slanting = point(-1.0, 1e-8)
   facing = numbered([(point(0.0, 0.0), east, [5.0, 95.0]), (point(110.0, 5e-7), slanting, [90.0])])
@@ -132,7 +138,7 @@ fn GridTransect.places(self, steps: Int) -> List<(Int, Int)> {
 
 // Each shoreline is short of its place on the grid by the error.
 fn GridTransect.in_metres(self, error: F64) -> (Point, Point, List<F64>) {
-  distances = @shores.map(shore => max(F64(shore) * 10.0 - error, 0.0))
+  distances = @shores.map(shore => (F64(shore) * 10.0 - error).clamp(0.0, 100.0))
   (point(F64(@x), F64(@y)) * 10, point(F64(@heading.x), F64(@heading.y)), distances)
 }
 
@@ -173,7 +179,8 @@ test "untangling agrees with a plain model on a grid" (grid: Grid) {
   }
 }
 
-type Nanometres = Int where 0 <= it <= 900
+// Two of these neither differ by a micrometre, nor add up to one and so part two facing transects.
+type Nanometres = Int where -450 <= it <= 450
 
 test "moving shorelines by under a micrometre doesn't change which transect gives way" (
   grid: Grid,
