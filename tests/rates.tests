@@ -113,6 +113,28 @@ test "an island is measured on its far shore if I choose" {
   }
 }
 
+fn island_between(year: Int, near: F64, far: F64) -> Survey {
+  along(year, [(-10.0, near), (110.0, near), (110.0, far), (-10.0, far), (-10.0, near)])
+}
+
+test "retreat is positive on a shore that faces away from the baseline" {
+  shrinking = [island_between(2000, 50.0, 150.0), island_between(2020, 60.0, 140.0)]
+  (choice, trend, retreating) = each((Choice.nearest, -0.5, 3), (Choice.farthest, 0.5, 0))
+  rates = cast_rates(straight, shrinking, usual, choice)
+  expect trends(rates) == [trend, trend, trend]
+  expect tally(rates.summary) == (3, 0, retreating, trend)
+}
+
+test "a baseline that's on land in an old survey turns retreat into advance, with no warning" {
+  baseline = line([(0.0, 60.0), (100.0, 60.0)])
+  surveys = [island_between(2000, 50.0, 150.0), island_between(2020, 70.0, 150.0)]
+  expect cast(baseline, surveys, usual).warnings == []
+
+  rates = cast_rates(baseline, surveys, usual)
+  expect rates.entries.all(entry => positions_of(entry) == [(0, 90.0), (1, 10.0)])
+  expect trends(rates) == [4.0, 4.0, 4.0] and tally(rates.summary) == (3, 0, 0, 4.0)
+}
+
 fn short_survey() -> List<Survey> {
   [level(2000, 50.0), along(2020, [(-10.0, 36.0), (60.0, 64.0)])]
 }
@@ -122,6 +144,11 @@ test "a date that a transect doesn't cross is in neither list" {
   expect positions_of(rates.entries[2]) == [(0, 50.0)] and rates.entries[2].left_out == []
   expect trends(rates) == [0.5, -0.5, none]
   expect tally(rates.summary) == (2, 1, 1, 0.0) and lowest(rates.summary) == (1, -0.5)
+}
+
+test "a baseline that's drawn the other way gives the same trends, numbered from its other end" {
+  rates = cast_rates(straight.reversed(), short_survey(), Settings { ..usual, shore: :right })
+  expect rates.entries[0].positions.size == 1 and trends(rates) == [none, -0.5, 0.5]
 }
 
 const corner = line([(-130.0, 0.0), (0.0, 0.0), (0.0, 150.0)])
@@ -196,6 +223,49 @@ test "a warning leaves out the whole date once, whether or not it's crossed" {
   expect entry.positions.size == if surveys[2].date.year == 1992 { 0 } else { 1 }
 }
 
+// Its sides and its tip are this far inside the baseline of the test below.
+fn hooked_spit(year: Int, inset: F64) -> Survey {
+  (outer, inner) = (1000.0 - inset, 900.0 + inset)
+  along(year, [
+    (-10.0, inset),
+    (outer, inset),
+    (outer, outer),
+    (inner, outer),
+    (inner, 100.0 - inset),
+    (-10.0, 100.0 - inset),
+  ])
+}
+
+test "smoothing can carry a transect over a narrow spit with no warning, to measure another shore" {
+  baseline = line([
+    (0.0, 0.0),
+    (1000.0, 0.0),
+    (1000.0, 1000.0),
+    (900.0, 1000.0),
+    (900.0, 100.0),
+    (0.0, 100.0),
+  ])
+  surveys = [
+    hooked_spit(2000, 30.0),
+    hooked_spit(2020, 40.0),
+
+    // The mainland, behind the spit.
+    along(2000, [(-10.0, 300.0), (700.0, 300.0), (700.0, 1100.0)]),
+    along(2020, [(-10.0, 290.0), (710.0, 290.0), (710.0, 1100.0)]),
+  ]
+
+  settings = Settings { spacing: 225.0, length: 400.0, shore: :left }
+  casting = cast(baseline, surveys, settings)
+  stray = casting.transects[4]
+  expect casting.warnings == []
+  expect (stray.origin.x.round(), stray.origin.y.round()) == (876.0, 102.0)
+  expect stray.crossings.map(crossing => crossing.survey) == [2, 3]
+
+  rates = cast_rates(baseline, surveys, settings)
+  expect rates.summary.counted == 14 and rates.summary.set_aside == 0
+  expect figures_of(rates.entries[4]).trend.round_to(2) == 0.68
+}
+
 test "a shoreline that has retreated beyond the length is left out, even a restricted one" {
   retreated = line([(-10.0, 210.0), (110.0, 210.0)])
   newest =
@@ -227,6 +297,15 @@ test "a shoreline that's out of reach is told from one that wasn't surveyed ther
   expect tally(rates.summary) == (2, 1, 2, -0.9999)
 }
 
+test "a date that's crossed isn't left out for another of its surveys that's beyond the length" {
+  surveys = [level(2000, 50.0), level(2020, 60.0), level(2020, 210.0)]
+  rates = cast_rates(straight, surveys, usual, :farthest)
+  expect trends(rates) == [-0.5, -0.5, -0.5] and rates.summary.counted == 3
+  for entry in rates.entries {
+    expect positions_of(entry) == [(0, 50.0), (1, 60.0)] and entry.left_out == []
+  }
+}
+
 test "a trimmed transect looks for shorelines to twice its full length" {
   far = along(1990, [(-40.0, 190.0), (-20.0, 190.0)])
   expect cast_rates(corner, headland() + [far], unsmoothed).entries[1].left_out
@@ -255,6 +334,14 @@ test "positions have to span 365 days to be counted" {
   day_before = Date.of(2021, 12, 31) else panic("a valid date")
   sooner = Survey.open(day_before, line([(-10.0, 60.0), (110.0, 60.0)]))
   expect tally(cast_rates(straight, [level(2021, 50.0), sooner], usual).summary) == (0, 3, 0, none)
+}
+
+test "365 days are enough in a leap year too" {
+  last_day = Date.of(2020, 12, 31) else panic("a valid date")
+  surveys = [level(2020, 50.0), Survey.open(last_day, line([(40.0, 60.0), (60.0, 60.0)]))]
+  expect "{cast_rates(straight, surveys, usual).summary}"
+    == "1 transect is counted and 2 set aside, with 1 retreating, a mean trend of -10.0068 m a "
+      + "year and a lowest of -10.0068 m a year at transect 1"
 }
 
 test "with no surveys, each transect still has an entry" {
@@ -319,6 +406,21 @@ test "an entry's sentence names the dates left out, and why" {
   expect "{cast_rates(tray, behind, straightened).entries[1]}"
     == "transect 1 has 0 positions, which is too few for a rate, and leaves out 1980-01-01 because "
       + "the transect's warning names it, and 1992-01-01 because the transect's warning names it"
+}
+
+test "an entry's sentence gives a short span, then the dates left out, and then the slant" {
+  july = Date.of(2020, 7, 1) else panic("a valid date")
+  surveys = [
+    level(2020, 50.0),
+    Survey.open(july, line([(40.0, 40.0), (60.0, 80.0)])),
+    level(2021, 210.0),
+  ]
+  rates = cast_rates(straight, surveys, usual)
+  expect trends(rates)[1] == -20.0687 and rates.summary.counted == 0
+  expect "{rates.entries[1]}".ends_with(
+    "from 2 positions, which span less than a year, and leaves out 2021-01-01 because its "
+      + "shoreline is beyond the transect's length, and meets a shoreline at a slant of 63 degrees"
+  )
 }
 
 test "the summary prints as a sentence, with units" {
