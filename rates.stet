@@ -8,6 +8,7 @@ import ./segment { Slant }
 import ./survey { Survey, is_largest_slant }
 import ./survey_index { SurveyIndex }
 import ./warning { Warning }
+import ./workings { Workings }
 
 // An entry's sentence gives its greatest slant if that rounds to more than this many degrees.
 const notable_slant = 45.0
@@ -67,55 +68,24 @@ internal fn Entry.spans_a_year(self) -> Bool {
   newest.date.day_number() - oldest.date.day_number() >= shortest_span
 }
 
-// `whole` has every transect at full length, by number, and `kept` has those that are returned.
-pub fn entries_for(
-  whole: [Transect],
-  kept: [Transect],
-  index: SurveyIndex,
-  warnings: [Warning],
-  choice: Choice,
-  uncertainties: [F64]?,
-) -> List<Entry> {
-  proved require are_in_order(warnings)
-  proved require every transect in kept {
-    transect.number < whole.size
-      and whole[transect.number].is_well_formed()
-      and is_kept_of(transect, whole[transect.number])
-  }
-
-  claim are_true_entries(result, whole, kept, index, warnings, choice, uncertainties)
-  claim every i, entry in result { entry.rests_on(kept[i], warnings) }
-  claim every i, entry in result { entry.has_true_slants(whole[kept[i].number], index.surveys) }
-  claim every i, entry in result {
-    entry.overlooks_nothing(whole[kept[i].number], index.surveys)
-  }
-
-  kept.map(transect => {
-    entry_for(whole[transect.number], transect, index, warnings, choice, uncertainties)
-  })
-}
-
-fn entry_for(
-  whole: Transect,
+pub fn entry_for(
   kept: Transect,
-  index: SurveyIndex,
-  warnings: [Warning],
+  workings: Workings,
   choice: Choice,
   uncertainties: [F64]?,
 ) -> Entry {
-  proved require are_in_order(warnings), whole.is_well_formed(), is_kept_of(kept, whole)
+  proved require workings.is_source_of(kept), are_in_order(workings.warnings)
 
-  claim result.transect == kept.number and result.rests_on(kept, warnings)
-  claim result.is_true_of(whole, kept, index, warnings, choice, uncertainties)
-  claim result.has_true_slants(whole, index.surveys)
-  claim result.overlooks_nothing(whole, index.surveys)
+  claim result.is_true_of(kept, workings, choice, uncertainties)
+  claim result.does_no_harm(kept, workings)
 
-  warned = warned_dates(kept.number, warnings)
-  beyond = dates_beyond(whole, index)
+  whole = workings.untrimmed[kept.number]
+  warned = warned_dates(kept.number, workings.warnings)
+  beyond = dates_beyond(whole, workings.index)
   (chosen, left_out) = choose_positions(whole.crossings, kept.length, warned, beyond, choice)
   Entry {
     transect: kept.number,
-    positions: chosen.map(crossing => position_at(crossing, whole, index.surveys)),
+    positions: chosen.map(crossing => position_at(crossing, whole, workings.index.surveys)),
     left_out,
     figures: figures_of(chosen, uncertainties),
   }
@@ -173,45 +143,24 @@ pub spec fn is_warned_of(transect: Size, date: Date, warnings: [Warning]) -> Boo
   }
 }
 
-pub spec fn are_true_entries(
-  entries: [Entry],
-  whole: [Transect],
-  kept: [Transect],
-  index: SurveyIndex,
-  warnings: [Warning],
-  choice: Choice,
-  uncertainties: [F64]?,
-) -> Bool {
-  entries.size == kept.size and every i, entry in entries {
-    entry.transect == kept[i].number
-      and entry.transect < whole.size
-      and entry.is_true_of(whole[entry.transect], kept[i], index, warnings, choice, uncertainties)
-  }
-}
-
+// What an entry's positions, dates left out and figures have to be. A new rule goes here.
 internal spec fn Entry.is_true_of(
   self,
-  whole: Transect,
   kept: Transect,
-  index: SurveyIndex,
-  warnings: [Warning],
+  workings: Workings,
   choice: Choice,
   uncertainties: [F64]?,
 ) -> Bool {
   opaque
+  if not (workings.is_source_of(kept) and are_in_order(workings.warnings)) { return false }
+
+  whole = workings.untrimmed[kept.number]
+  warned = warned_dates(kept.number, workings.warnings)
+  beyond = dates_beyond(whole, workings.index)
   chosen = @positions.map(position => position.crossing())
-  are_in_order(warnings)
-    and whole.is_well_formed()
+  are_sorted_out(chosen, @left_out, whole.crossings, kept.length, warned, beyond, choice)
+    and (every position in @positions { position.has_true_slant(whole, workings.index.surveys) })
     and (every crossing in chosen { crossing.distance.is_finite() })
-    and are_sorted_out(
-      chosen,
-      @left_out,
-      whole.crossings,
-      kept.length,
-      warned_dates(kept.number, warnings),
-      dates_beyond(whole, index),
-      choice,
-    )
     and identical(@figures, figures_of(chosen, uncertainties))
 }
 
@@ -219,13 +168,26 @@ internal spec fn Position.crossing(self) -> Crossing {
   Crossing { survey: @survey, date: @date, distance: @distance }
 }
 
-pub spec fn is_kept_of(kept: Transect, whole: Transect) -> Bool {
-  identical(kept, whole) or kept.is_core_of(whole)
+// It's that of the position's own survey, where the transect at full length meets it.
+internal spec fn Position.has_true_slant(self, whole: Transect, surveys: [Survey]) -> Bool {
+  @survey < surveys.size and match surveys[@survey].points() {
+    some(points) => is_largest_slant(@slant, whole.segment(), @distance, points)
+    none => @slant is none
+  }
+}
+
+// This adds no rule to `is_true_of`. It's worded from what would mislead a user or give a survey
+// away, so that a slip which the code and the rules share would show.
+internal spec fn Entry.does_no_harm(self, kept: Transect, workings: Workings) -> Bool {
+  opaque
+  workings.is_source_of(kept)
+    and @rests_on(kept, workings.warnings)
+    and @overlooks_nothing(workings.untrimmed[kept.number], workings.index.surveys)
+    and @has_no_restricted_slant(workings.index.surveys)
 }
 
 // Each position is a crossing that the returned transect still has, of a date that isn't in doubt.
 internal spec fn Entry.rests_on(self, kept: Transect, warnings: [Warning]) -> Bool {
-  opaque
   every position in @positions {
     (any crossing in kept.crossings { identical(crossing, position.crossing()) })
       and not is_warned_of(kept.number, position.date, warnings)
@@ -241,12 +203,10 @@ internal spec fn Entry.overlooks_nothing(self, whole: Transect, surveys: [Survey
   }
 }
 
-// Each slant is that of the position's own survey, where the transect at full length meets it.
-internal spec fn Entry.has_true_slants(self, whole: Transect, surveys: [Survey]) -> Bool {
+// No slant gives away the direction of a restricted survey's edge.
+internal spec fn Entry.has_no_restricted_slant(self, surveys: [Survey]) -> Bool {
   every position in @positions {
-    position.survey < surveys.size and match surveys[position.survey].points() {
-      some(points) => is_largest_slant(position.slant, whole.segment(), position.distance, points)
-      none => position.slant is none
-    }
+    position.slant is none
+      or (position.survey < surveys.size and not surveys[position.survey].is_restricted())
   }
 }

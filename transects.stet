@@ -11,7 +11,7 @@ import ./geometry { largest_distance, touching }
 import ./measuring { is_in_date_order, lists_distances, measure }
 import ./polyline { Polyline }
 import ./positions
-import ./rates { are_true_entries, entries_for }
+import ./rates { entry_for }
 import ./segment { Segment }
 import ./smoothing { smooth }
 import ./summary { summarise }
@@ -22,6 +22,7 @@ import ./untangling {
   are_as_cast, are_called_for, are_untangled, is_true_report, respect_priority, untangle,
 }
 import ./warning { are_true_warnings, warnings_for }
+import ./workings { Workings }
 
 pub type Point = geometry.Point
 pub type Survey = survey.Survey
@@ -130,9 +131,9 @@ pub fn cast(baseline: [Point], surveys: [Survey], settings: Settings) -> Casting
 
   // It differs from what was first cast just as its adjustments say, and only where it has to.
   claim if succeeds {
-    smoothed = baselines(baseline, settings).smoothed
-    whole = cast_in_full(smoothed, SurveyIndex.new(surveys), settings)
-    identical(result.smoothed_baseline, smoothed.points)
+    lines = baselines(baseline, settings)
+    whole = work_out(lines, surveys, settings).untrimmed
+    identical(result.smoothed_baseline, lines.smoothed.points)
       and is_true_report(whole, result.transects, result.adjustments)
       and are_called_for(whole, result.transects, result.adjustments)
       and respect_priority(whole, result.transects, result.adjustments)
@@ -153,11 +154,9 @@ pub fn cast(baseline: [Point], surveys: [Survey], settings: Settings) -> Casting
   // A refusal doesn't depend on the surveys, so it can't give one away.
   claim if fails problem { baselines(baseline, settings) fails problem }
 
-  Baselines { drawn, smoothed } = baselines(baseline, settings)
-  index = SurveyIndex.new(surveys)
-  (transects, adjustments) = untangle(cast_in_full(smoothed, index, settings))
-  warnings = warnings_for(transects, drawn, index)
-  Casting { smoothed_baseline: smoothed.points, transects, adjustments, warnings }
+  lines = baselines(baseline, settings)
+  Workings { kept, adjustments, warnings, .. } = work_out(lines, surveys, settings)
+  Casting { smoothed_baseline: lines.smoothed.points, transects: kept, adjustments, warnings }
 }
 
 // Casts as `cast` does, and gives the rate of shoreline change on each transect that it returns. A
@@ -171,41 +170,24 @@ pub fn cast_rates(
   choice: Choice = :nearest,
   uncertainties: [F64]? = none,
 ) -> Rates fails CastError | UncertaintyError {
-  // The entries go by what `cast` returns, and by the crossings before any was trimmed away.
+  spec worked = work_out(baselines(baseline, settings), surveys, settings)
+
+  // The rates go by the transects and warnings that `cast` returns.
   claim if succeeds {
     casting = cast(baseline, surveys, settings)
-    index = SurveyIndex.new(surveys)
-    whole = cast_in_full(baselines(baseline, settings).smoothed, index, settings)
-    are_true_entries(
-      result.entries, whole, casting.transects, index, casting.warnings, choice, uncertainties,
-    ) and result.summary.is_true_of(result.entries, whole.size)
+    identical(worked.kept, casting.transects) and identical(worked.warnings, casting.warnings)
   }
 
-  // No rate rests on a crossing that was trimmed away, or on a date that's in doubt.
   claim if succeeds {
-    casting = cast(baseline, surveys, settings)
-    every i, entry in result.entries { entry.rests_on(casting.transects[i], casting.warnings) }
-  }
-
-  // No shoreline within twice the length is passed over in silence.
-  claim if succeeds {
-    whole = cast_in_full(baselines(baseline, settings).smoothed, SurveyIndex.new(surveys), settings)
-    every entry in result.entries { entry.overlooks_nothing(whole[entry.transect], surveys) }
-  }
-
-  // Each slant is the largest of the edges at its position.
-  claim if succeeds {
-    whole = cast_in_full(baselines(baseline, settings).smoothed, SurveyIndex.new(surveys), settings)
-    every entry in result.entries { entry.has_true_slants(whole[entry.transect], surveys) }
-  }
-
-  // No slant gives away the direction of a restricted survey's edge.
-  claim if succeeds {
-    every entry in result.entries {
-      every position in entry.positions {
-        position.slant is none or not surveys[position.survey].is_restricted()
-      }
+    result.entries.size == worked.kept.size and every i, entry in result.entries {
+      entry.transect == worked.kept[i].number
+        and entry.is_true_of(worked.kept[i], worked, choice, uncertainties)
+        and entry.does_no_harm(worked.kept[i], worked)
     }
+  }
+
+  claim if succeeds {
+    result.summary.is_true_of(result.entries, worked.untrimmed.size)
   }
 
   // The cast's own refusal comes first, and then only unusable uncertainties are refused.
@@ -218,15 +200,30 @@ pub fn cast_rates(
     uncertainties is some(given) and problem.is_true_of(given, surveys.size)
   }
 
-  Baselines { drawn, smoothed } = baselines(baseline, settings)
+  lines = baselines(baseline, settings)
   if uncertainties is some(given) { check_uncertainties(given, surveys.size) }
 
+  workings = work_out(lines, surveys, settings)
+  entries = workings.kept.map(kept => entry_for(kept, workings, choice, uncertainties))
+  Rates { entries, summary: summarise(entries, workings.untrimmed.size) }
+}
+
+// Every step of a cast after the baselines. None of them can refuse it.
+fn work_out(lines: Baselines, surveys: [Survey], settings: Settings) -> Workings {
+  proved require smallest_distance <= settings.spacing <= largest_distance
+
+  // The claims on `cast` and `cast_rates` judge their results against these two.
+  claim identical(result.index.surveys, surveys)
+  claim identical(
+    result.untrimmed,
+    cast_in_full(lines.smoothed, SurveyIndex.new(surveys), settings),
+  )
+
   index = SurveyIndex.new(surveys)
-  whole = cast_in_full(smoothed, index, settings)
-  (kept, _) = untangle(whole)
-  warnings = warnings_for(kept, drawn, index)
-  entries = entries_for(whole, kept, index, warnings, choice, uncertainties)
-  Rates { entries, summary: summarise(entries, whole.size) }
+  untrimmed = cast_in_full(lines.smoothed, index, settings)
+  (kept, adjustments) = untangle(untrimmed)
+  warnings = warnings_for(kept, lines.drawn, index)
+  Workings { index, untrimmed, kept, adjustments, warnings }
 }
 
 data Baselines { drawn: Polyline, smoothed: Polyline }
