@@ -1,13 +1,22 @@
-// A transect as a shape, and where other lines meet it.
+// A transect as a shape, and where other lines touch it.
 
 part proofs/segment
 
+import arrays
 import ./bounds { Bounds, covers_what_is_between, holds_its_ends, is_between }
 import ./geometry { Point, touching }
 
-// A surveyed point that touches a segment stands for its edge's crossing if that's this near.
-// Otherwise a corner at the end of a steep edge would be listed twice.
-const corner_leeway = 1e-4
+// Shorelines and other transects touch a segment by the same rule, apart from this leeway. A line
+// may have one end within a micrometre of the segment's line, and only cross it farther on. If
+// those two places are within the leeway, the end stands for both.
+pub table LineKind | leeway: F64 {
+  // With less, a surveyed corner between two steep edges would be listed twice.
+  shoreline        | 1e-4
+
+  // With more, a conflict could be put beyond the true crossing by more than the micrometre that
+  // trimming leaves, and the trimmed transect could still cross the other.
+  transect         | touching
+}
 
 // The direction is a unit vector.
 pub data Segment { origin: Point, direction: Point, length: F64 }
@@ -53,20 +62,54 @@ fn Segment.is_beside(self, box: Bounds) -> Bool {
 // How far along this segment it first touches the other one.
 pub fn Segment.distance_to(self, other: Segment) -> F64? {
   if not @bounds().overlaps(other.bounds()) { return none }
-  @contact(other.origin, other.end(), leeway: touching)?.near
+  @contact(other.origin, other.end(), :transect)?.near
 }
 
-// Where the straight line between two points touches this segment.
-pub fn Segment.contact(self, a: Point, b: Point, leeway: F64 = corner_leeway) -> Stretch? {
+// Where the straight line between two points touches this segment, which is to say that it crosses
+// it or comes within a micrometre. That's where it meets the segment's line, if the segment reaches
+// there. At a shallow angle, it may meet the line far beyond an end and still run alongside.
+pub fn Segment.contact(self, a: Point, b: Point, kind: LineKind) -> Stretch? {
   claim if result is some(stretch) { @holds(stretch) }
 
-  found = try @contact_if_endless(a, b, leeway)
-  if @reaches(found) { return @clipped(found) }
+  meeting = try @meeting_with_line(a, b, kind)
+  if @reaches(meeting) { return @clipped(meeting) }
 
-  // At a shallow angle, what meets the line far beyond an end may still run alongside the segment.
   close = @alongside(a, b)
   if close.near <= @length and close.far >= 0.0 { @clipped(close) } else { none }
 }
+
+// Where the line from a to b meets the endless line that this segment lies on. That's at each end
+// that's within a micrometre of it, and where it passes from one side to the other.
+//
+// Each end's side is worked out by itself, so two edges that share a point agree on it, and a
+// segment can't slip between them.
+fn Segment.meeting_with_line(self, a: Point, b: Point, kind: LineKind) -> Stretch? {
+  changes_side = (@leftward(a) > 0.0) != (@leftward(b) > 0.0)
+  (on_line, off_line) = match (@is_on_line(a), @is_on_line(b)) {
+    (true, true) => return between(@along(a), @along(b))
+    (false, false) => return if changes_side { only_at(@passing(a, b, 0.0)) } else { none }
+    (true, false) => (a, b)
+    (false, true) => (b, a)
+  }
+
+  touch = @along(on_line)
+  if not changes_side { return only_at(touch) }
+
+  crossing = @passing(on_line, off_line, 0.0)
+  if (crossing - touch).abs() > kind.leeway { between(touch, crossing) } else { only_at(touch) }
+}
+
+// Where the line from a to b is within a micrometre of this segment's line, given that they meet.
+fn Segment.alongside(self, a: Point, b: Point) -> Stretch {
+  limits = arrays.map([a, b], end => {
+    if @is_on_line(end) { return @along(end) }
+    @passing(a, b, @leftward(end).clamp(-touching, touching))
+  })
+
+  between(limits[0], limits[1])
+}
+
+fn Segment.is_on_line(self, point: Point) -> Bool { @leftward(point).abs() <= touching }
 
 // What's just off an end touches that end.
 fn Segment.reaches(self, stretch: Stretch) -> Bool {
@@ -75,41 +118,6 @@ fn Segment.reaches(self, stretch: Stretch) -> Bool {
 
 fn Segment.clipped(self, stretch: Stretch) -> Stretch {
   Stretch { near: stretch.near.clamp(0.0, @length), far: stretch.far.clamp(0.0, @length) }
-}
-
-// Each point's side is worked out by itself, so two edges that share a point agree on it, and a
-// segment can't slip between them.
-fn Segment.contact_if_endless(self, a: Point, b: Point, leeway: F64) -> Stretch? {
-  (left_a, left_b) = (@leftward(a), @leftward(b))
-  match (left_a.abs() <= touching, left_b.abs() <= touching) {
-    (true, true) => between(@along(a), @along(b))
-    (true, false) => @contact_from(a, b, leeway)
-    (false, true) => @contact_from(b, a, leeway)
-    (false, false) => {
-      if (left_a > 0.0) == (left_b > 0.0) { return none }
-      only_at(@passing(a, b, 0.0))
-    }
-  }
-}
-
-// A line that touches at its start may go on a long way before it crosses to the other side.
-fn Segment.contact_from(self, start: Point, end: Point, leeway: F64) -> Stretch {
-  touch = @along(start)
-  if (@leftward(start) > 0.0) == (@leftward(end) > 0.0) { return only_at(touch) }
-
-  crossing = @passing(start, end, 0.0)
-  if (crossing - touch).abs() > leeway { between(touch, crossing) } else { only_at(touch) }
-}
-
-// Where the line from a to b is within a micrometre of this segment's line, given that they meet.
-fn Segment.alongside(self, a: Point, b: Point) -> Stretch {
-  between(@alongside_toward(a, a, b), @alongside_toward(b, a, b))
-}
-
-// The end of that stretch that's toward one end of the line.
-fn Segment.alongside_toward(self, end: Point, a: Point, b: Point) -> F64 {
-  left = @leftward(end)
-  if left.abs() <= touching { @along(end) } else { @passing(a, b, left.clamp(-touching, touching)) }
 }
 
 // How far along this segment the line from a to b is at that distance to its left.
@@ -148,9 +156,11 @@ pub spec fn Segment.crosses(self, other: Segment) -> Bool {
   @runs_into(other) and other.runs_into(self)
 }
 
-// The other crosses this one, or has an end that touches it.
+// The other crosses this one, or has an end that touches it. Unlike `contact`, this leaves out
+// running alongside, since trimming doesn't prevent that. At a shallow angle, a transect is only
+// cut back from where it meets the other's line, and what's left may still be within a micrometre.
 pub spec fn Segment.runs_into(self, other: Segment) -> Bool {
   @bounds().overlaps(other.bounds())
-    and @contact_if_endless(other.origin, other.end(), touching) is some(found)
-    and @reaches(found)
+    and @meeting_with_line(other.origin, other.end(), :transect) is some(meeting)
+    and @reaches(meeting)
 }

@@ -56,6 +56,13 @@ test "segments on a small grid meet just where exact geometry says, at any size 
   }
 }
 
+test "a shoreline's point stands for a crossing that's just short of it, but a transect's doesn't" {
+  northward = drawn((0, 0), (0, 100), point(0.0, 0.0), 1.0)
+  (a, b) = (point(-1.0, 5.0), point(0.9e-6, 25.0))
+  expect northward.contact(a, b, :shoreline) == Stretch { near: 25.0, far: 25.0 }
+  expect northward.contact(a, b, :transect)?.near.round_to(6) == 24.999_982
+}
+
 test "a slant stays in range when a line is all but along a segment, or all but square to it" {
   for turn in 0..360 {
     direction = point(F64(turn).to_radians().cos(), F64(turn).to_radians().sin())

@@ -181,7 +181,8 @@ fn Shoreline.contacts(self, segment: Segment) -> List<Stretch> {
     invariant every contact in contacts { is_contact(contact, segment, @points) }
     invariant every other in nearby[..done] { is_found(other, contacts, segment, @points) }
 
-    if segment.contact(@points[edge], @points[edge + 1]) is some(contact) { contacts.push(contact) }
+    (a, b) = (@points[edge], @points[edge + 1])
+    if segment.contact(a, b, :shoreline) is some(contact) { contacts.push(contact) }
   }
 
   contacts
@@ -205,7 +206,7 @@ fn Shoreline.slant_at(self, segment: Segment, distance: F64) -> Slant? {
     }
 
     (a, b) = (@points[edge], @points[edge + 1])
-    contact = segment.contact(a, b) else continue
+    contact = segment.contact(a, b, :shoreline) else continue
     if a != b and contact.near - touching <= distance <= contact.far + touching {
       slant: Slant = segment.slant_to(a, b)
       largest = max(largest else slant, slant)
@@ -307,7 +308,11 @@ pub spec fn is_edge_at(segment: Segment, distance: F64, points: [Point], edge: I
 }
 
 pub spec fn contact_with(segment: Segment, points: [Point], edge: Int) -> Stretch? {
-  if 0 <= edge < points.size - 1 { segment.contact(points[edge], points[edge + 1]) } else { none }
+  if 0 <= edge < points.size - 1 {
+    segment.contact(points[edge], points[edge + 1], :shoreline)
+  } else {
+    none
+  }
 }
 
 pub spec fn is_nearby(segment: Segment, points: [Point], edge: Int) -> Bool {

@@ -94,6 +94,13 @@ test "two that face each other conflict if they only touch, however shallow the 
   ]
 }
 
+// They're within a micrometre from 70 m along the first, whose shoreline is at 90, and cross at 95.
+test "two that touch at a shallow angle keep their shorelines if they only cross beyond one's" {
+  slanting = point(1.0, -4e-8)
+  transects = numbered([(point(0.0, 0.0), east, [90.0]), (point(55.0, 1.6e-6), slanting, [80.0])])
+  expect untangle(transects).0.map(transect => transect.length) == [90.0, 80.0]
+}
+
 test "a stray transect gives way to all those that it would pass" {
   transects = numbered([
     (point(0.0, 10.0), east, [95.0]),

@@ -39,13 +39,13 @@ pub proof fn start_stops_short(start: Segment, whole: Segment, other: Segment) {
 proof fn start_has_no_contact(start: Segment, whole: Segment, a: Point, b: Point) {
   require start.is_start_of(whole)
 
-  claim if start.contact_if_endless(a, b, touching) is some(found) and start.reaches(found) {
-    whole.contact(a, b, touching) is some(stretch) and stretch.near <= start.length + touching
+  claim if start.meeting_with_line(a, b, :transect) is some(found) and start.reaches(found) {
+    whole.contact(a, b, :transect) is some(stretch) and stretch.near <= start.length + touching
   }
 
   prove identical(
-    start.contact_if_endless(a, b, touching),
-    whole.contact_if_endless(a, b, touching),
+    start.meeting_with_line(a, b, :transect),
+    whole.meeting_with_line(a, b, :transect),
   )
   prove 0.0 <= start.length + touching <= whole.length + touching
 }
@@ -53,7 +53,8 @@ proof fn start_has_no_contact(start: Segment, whole: Segment, a: Point, b: Point
 pub proof fn passes_what_it_touches(segment: Segment, a: Point, b: Point) {
   require not a.has_nan(), not b.has_nan()
 
-  claim if Bounds.around(a, b).overlaps(segment.bounds()) and segment.contact(a, b) is not none {
+  claim if Bounds.around(a, b).overlaps(segment.bounds())
+      and segment.contact(a, b, :shoreline) is not none {
     segment.passes_through(Bounds.around(a, b))
   }
 

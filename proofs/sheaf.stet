@@ -33,7 +33,7 @@ proof fn meets_in_passing(segment: Segment, a: Point, b: Point) {
 
   require not left_a.abs() <= touching, not left_b.abs() <= touching
 
-  claim if segment.contact(a, b, touching) is some(stretch) {
+  claim if segment.contact(a, b, :transect) is some(stretch) {
     ((left_a > touching and left_b < -touching) or (left_a < -touching and left_b > touching))
       and (is_clipped_to(segment.passing(a, b, 0.0), stretch.near, segment.length)
         or is_clipped_to(segment.passing(a, b, touching), stretch.near, segment.length)
