@@ -41,49 +41,51 @@ pub fn choose_positions(
 
   claim are_sorted_out(result.0, result.1, crossings, length, warned, beyond, choice)
 
-  var positions = List<Crossing>()
-  var left_out = warned.union(beyond).keys().map(date => {
-    LeftOut { date, reason: if warned.has(date) { :warning } else { :length } }
-  })
+  chosen = one_for_each_date(crossings, choice)
+  doubts = Doubts { warned, trimmed: trimmed_dates(chosen, length), beyond }
+  positions = chosen.filter(crossing => doubts.omission(crossing.date) is none)
+  prove every date in doubts.trimmed { is_lost(date, crossings, length, choice) }
+  prove every position in positions { position.distance <= length }
+  (positions, doubts.left_out())
+}
 
-  candidates = one_for_each_date(crossings, choice)
-  for done, chosen in candidates {
-    invariant have_rising_dates(positions)
-    invariant every later in 0..left_out.size {
-      every earlier in 0..later { left_out[earlier].date != left_out[later].date }
-    }
+// The dates that each reason for leaving one out applies to.
+data Doubts { warned: read Set<Date>, trimmed: Set<Date>, beyond: read Set<Date> }
 
-    invariant every position in positions {
-      position.distance <= length
-        and not warned.has(position.date)
-        and any earlier in candidates[..done] { identical(earlier, position) }
-    }
+// Why a date has no position, if it's in doubt.
+fn Doubts.omission(self, date: Date) -> Omission? {
+  if @warned.has(date) { return :warning }
+  if @trimmed.has(date) { return :trimming }
+  if @beyond.has(date) { return :length }
+  none
+}
 
-    invariant every omitted in left_out {
-      match omitted.reason {
-        :warning => warned.has(omitted.date)
-        :length => not warned.has(omitted.date) and beyond.has(omitted.date)
-        :trimming => not warned.has(omitted.date) and any earlier in candidates[..done] {
-          earlier.date == omitted.date and earlier.distance > length
-        }
-      }
-    }
-
-    invariant are_left_out(warned, left_out) and are_left_out(beyond, left_out)
-    invariant every earlier in candidates[..done] {
-      (any position in positions { position.date == earlier.date })
-        or any omitted in left_out { omitted.date == earlier.date }
-    }
-
-    if warned.has(chosen.date) { continue }
-    if chosen.distance <= length {
-      positions.push(chosen)
-    } else {
-      left_out.push(LeftOut { date: chosen.date, reason: :trimming })
-    }
+fn Doubts.left_out(self) -> List<LeftOut> {
+  claim every later in 0..result.size {
+    every earlier in 0..later { result[earlier].date < result[later].date }
   }
 
-  (positions, left_out.sorted_by(omitted => omitted.date))
+  claim every omitted in result { @omission(omitted.date) == some(omitted.reason) }
+  claim are_left_out(@warned, result)
+    and are_left_out(@trimmed, result)
+    and are_left_out(@beyond, result)
+
+  dates = @warned.union(@trimmed).union(@beyond).keys()
+  dates
+    .map(date => LeftOut { date, reason: @omission(date) else panic("each is in doubt") })
+    .sorted_by(omitted => omitted.date)
+}
+
+fn trimmed_dates(chosen: [Crossing], length: F64) -> Set<Date> {
+  claim every crossing in chosen {
+    if crossing.distance > length { result.has(crossing.date) }
+  }
+
+  claim every date in result {
+    any crossing in chosen { crossing.date == date and crossing.distance > length }
+  }
+
+  Set.of(chosen.filter(crossing => crossing.distance > length).map(crossing => crossing.date))
 }
 
 fn one_for_each_date(crossings: [Crossing], choice: Choice) -> List<Crossing> {
@@ -176,9 +178,14 @@ internal spec fn LeftOut.is_true(
   match @reason {
     :warning => warned.has(@date)
     :length => not warned.has(@date) and beyond.has(@date)
-    :trimming => not warned.has(@date) and any lost in crossings {
-      lost.date == @date and is_chosen(lost, crossings, choice) and lost.distance > length
-    }
+    :trimming => not warned.has(@date) and is_lost(@date, crossings, length, choice)
+  }
+}
+
+// The date's chosen crossing is beyond the length that the transect was trimmed to.
+pub spec fn is_lost(date: Date, crossings: [Crossing], length: F64, choice: Choice) -> Bool {
+  any lost in crossings {
+    lost.date == date and is_chosen(lost, crossings, choice) and lost.distance > length
   }
 }
 
