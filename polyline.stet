@@ -1,4 +1,4 @@
-// A line of straight segments, which can be measured along.
+// A line of straight edges, which can be measured along.
 
 import ./geometry { Point, touching }
 
@@ -7,9 +7,9 @@ pub type Polyline { pub readonly points: List<Point>, pub readonly stations: Lis
   where points.size >= 2 and stations.size == points.size
 
 // A place on a line, and the unit vector along the line there.
-pub data Position { point: Point, heading: Point }
+pub data Tangent { point: Point, heading: Point }
 
-// Leaves out each point that touches the one before, since a segment between them would have no
+// Leaves out each point that touches the one before, since an edge between them would have no
 // direction. Returns none if that leaves fewer than two.
 pub fn Polyline.through(points: [Point]) -> Polyline? {
   var previous = try points.first(), station = 0.0, excess = 0.0
@@ -39,12 +39,12 @@ pub fn Polyline.is_ring(self) -> Bool {
   (@points[@points.size - 1] - @points[0]).length() <= touching
 }
 
-// At a corner, the heading is that of the segment which leaves it.
-pub fn Polyline.at(self, station: F64) -> Position {
-  segment = @segment_at(station)
-  span = @points[segment + 1] - @points[segment]
+// At a corner, the heading is that of the edge which leaves it.
+pub fn Polyline.at(self, station: F64) -> Tangent {
+  edge = @edge_at(station)
+  span = @points[edge + 1] - @points[edge]
   heading = span / span.length()
-  Position { point: @points[segment] + heading * (station - @stations[segment]), heading }
+  Tangent { point: @points[edge] + heading * (station - @stations[edge]), heading }
 }
 
 // The centre of gravity of the line between two stations. It goes by length, so it doesn't matter
@@ -55,7 +55,7 @@ pub fn Polyline.mean_between(self, from: F64, to: F64) -> Point {
   // The sum is of offsets from the start, since map coordinates are large enough to lose digits.
   start = @at(from).point
   var sum = Point { x: 0.0, y: 0.0 }, previous = sum, station = from
-  for corner in @segment_at(from) + 1..=@segment_at(to) {
+  for corner in @edge_at(from) + 1..=@edge_at(to) {
     offset = @points[corner] - start
     sum += (previous + offset) / 2 * (@stations[corner] - station)
     previous = offset
@@ -66,7 +66,7 @@ pub fn Polyline.mean_between(self, from: F64, to: F64) -> Point {
   start + sum / (to - from)
 }
 
-// A station that's off an end of the line belongs to the segment at that end.
-fn Polyline.segment_at(self, station: F64) -> Int {
+// A station that's off an end of the line belongs to the edge at that end.
+fn Polyline.edge_at(self, station: F64) -> Int {
   @stations[1..@stations.size - 1].partition_point(corner => corner <= station)
 }

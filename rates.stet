@@ -74,7 +74,7 @@ pub fn entry_for(
   choice: Choice,
   uncertainties: [F64]?,
 ) -> Entry {
-  proved require workings.is_source_of(kept), are_in_order(workings.warnings)
+  proved require workings.is_source_of(kept), warning.are_warnings_in_order(workings.warnings)
 
   claim result.is_true_of(kept, workings, choice, uncertainties)
   claim result.does_no_harm(kept, workings)
@@ -97,7 +97,7 @@ fn position_at(crossing: Crossing, whole: Transect, surveys: [Survey]) -> Positi
 }
 
 fn warned_dates(transect: Size, warnings: [Warning]) -> Set<Date> {
-  proved require are_in_order(warnings)
+  proved require warning.are_warnings_in_order(warnings)
 
   claim every date: Date { result.has(date) == is_warned_of(transect, date, warnings) }
 
@@ -131,12 +131,6 @@ pub spec fn is_beyond(date: Date, whole: Transect, surveys: [Survey]) -> Bool {
   }
 }
 
-pub spec fn are_in_order(warnings: [Warning]) -> Bool {
-  every later in 0..warnings.size {
-    every earlier in 0..later { warnings[earlier].transect < warnings[later].transect }
-  }
-}
-
 pub spec fn is_warned_of(transect: Size, date: Date, warnings: [Warning]) -> Bool {
   any warning in warnings {
     warning.transect == transect and any crossed in warning.surveys { crossed.date == date }
@@ -152,7 +146,9 @@ internal spec fn Entry.is_true_of(
   uncertainties: [F64]?,
 ) -> Bool {
   opaque
-  if not (workings.is_source_of(kept) and are_in_order(workings.warnings)) { return false }
+  if not (workings.is_source_of(kept) and warning.are_warnings_in_order(workings.warnings)) {
+    return false
+  }
 
   whole = workings.untrimmed[kept.number]
   warned = warned_dates(kept.number, workings.warnings)

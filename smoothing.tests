@@ -21,7 +21,7 @@ test "a corner is rounded, and the line outside its window is left alone" {
 }
 
 test "a shaky hand is evened out" {
-  // The drawn segments are 17 degrees off the true line.
+  // The drawn edges are 17 degrees off the true line.
   shaky = List.filled_by(101, i => point(F64(i) * 10.0, if i % 2 == 0 { 0.0 } else { 3.0 }))
   result = smoothed(shaky, 200.0)
   for station in 0..1000 { expect result.at(F64(station)).heading.y.abs() < 0.031 }

@@ -74,9 +74,7 @@ fn counted_trend(entry: Entry) -> Trend? {
 internal spec fn Summary.is_true_of(self, entries: [Entry], cast_count: Int) -> Bool {
   @counted == entries.count(entry => is_counted(entry))
     and @counted + @set_aside == cast_count
-    and @retreating == entries.count(
-      entry => is_counted(entry) and entry.figures is some(figures) and figures.trend < -0.001
-    )
+    and @retreating == entries.count(entry => is_retreating(entry))
     and (@mean_trend is none) == (@counted == 0)
     and (@lowest_trend is none) == (@counted == 0)
     and if @lowest_trend is some(lowest) { is_first_lowest(lowest, entries) }

@@ -291,13 +291,13 @@ fn lay_out(baseline: Polyline, settings: Settings) -> List<Segment> {
   if count > most_spacings + 1 { panic("smoothing doesn't lengthen a baseline") }
 
   List.filled_by(count, number => {
-    position = baseline.at(F64(number) * settings.spacing)
+    tangent = baseline.at(F64(number) * settings.spacing)
     direction = match settings.shore {
-      :left => position.heading.turned_left()
-      :right => position.heading.turned_right()
+      :left => tangent.heading.turned_left()
+      :right => tangent.heading.turned_right()
     }
 
-    Segment { origin: position.point, direction, length: settings.length }
+    Segment { origin: tangent.point, direction, length: settings.length }
   })
 }
 
@@ -340,7 +340,7 @@ spec fn are_in_range(baseline: [Point], settings: Settings) -> Bool {
 
 // It starts its number of spacings along the baseline, and points a quarter turn toward the shore.
 spec fn is_placed(number: Size, segment: Segment, baseline: Polyline, settings: Settings) -> Bool {
-  polyline.Position { point, heading } = baseline.at(F64(number) * settings.spacing)
+  polyline.Tangent { point, heading } = baseline.at(F64(number) * settings.spacing)
   shoreward = match settings.shore {
     :left => Point { x: 0.0 - heading.y, y: heading.x }
     :right => Point { x: heading.y, y: 0.0 - heading.x }

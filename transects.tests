@@ -56,7 +56,7 @@ test "each origin is on the smoothed baseline, a spacing on, and at a right angl
     expect is_near(transect.origin, walk(baseline, station))
     expect transect.direction.length().is_near(1.0, 1e-12)
 
-    // An origin at a corner of the baseline may go by either segment.
+    // An origin at a corner of the baseline may go by either edge.
     ahead = point(transect.direction.y, -transect.direction.x)
     expect any i in 1..baseline.size {
       span = baseline[i] - baseline[i - 1]

@@ -58,7 +58,7 @@ pub fn untangle(transects: [Transect]) -> (List<Transect>, List<Adjustment>) {
     }
 
     // The report is true of the transects so far. Without these, its proof takes a long search.
-    invariant are_in_order(kept, adjustments)
+    invariant is_report_in_order(kept, adjustments)
     invariant every done in transects[..number] { is_accounted_for(done, kept, adjustments) }
     invariant every done in kept { is_cast_or_reported(done, transects, adjustments) }
     invariant every done in adjustments { done.was_carried_out(kept) }
@@ -173,7 +173,7 @@ pub spec fn are_untangled(transects: [Transect]) -> Bool {
 
 // Together, what's kept and the adjustments say exactly what became of each transect.
 pub spec fn is_true_report(cast: [Transect], kept: [Transect], adjustments: [Adjustment]) -> Bool {
-  are_in_order(kept, adjustments)
+  is_report_in_order(kept, adjustments)
     and (every whole in cast { is_accounted_for(whole, kept, adjustments) })
     and (every transect in kept { is_cast_or_reported(transect, cast, adjustments) })
     and every adjustment in adjustments {
@@ -184,7 +184,7 @@ pub spec fn is_true_report(cast: [Transect], kept: [Transect], adjustments: [Adj
 }
 
 // So neither list has a transect twice.
-pub spec fn are_in_order(kept: [Transect], adjustments: [Adjustment]) -> Bool {
+pub spec fn is_report_in_order(kept: [Transect], adjustments: [Adjustment]) -> Bool {
   (every later in 0..kept.size {
     every earlier in 0..later { kept[earlier].number < kept[later].number }
   })

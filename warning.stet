@@ -117,9 +117,7 @@ pub spec fn are_true_warnings(
   surveys: [Survey],
 ) -> Bool {
   edges = EdgeIndex.new(drawn)
-  (every later in 0..warnings.size {
-    every earlier in 0..later { warnings[earlier].transect < warnings[later].transect }
-  })
+  are_warnings_in_order(warnings)
     and (every warning in warnings {
       any transect in transects {
         warning.transect == transect.number and warning.is_true_of(transect, edges, surveys)
@@ -172,5 +170,11 @@ pub spec fn are_oldest_first(listed: [CrossedSurvey]) -> Bool {
       (one, other) = (listed[earlier], listed[later])
       one.date < other.date or (one.date == other.date and one.survey < other.survey)
     }
+  }
+}
+
+pub spec fn are_warnings_in_order(warnings: [Warning]) -> Bool {
+  every later in 0..warnings.size {
+    every earlier in 0..later { warnings[earlier].transect < warnings[later].transect }
   }
 }
