@@ -23,9 +23,9 @@ spec fn are_grouped(boxes: [Bounds], groups: [Bounds]) -> Bool {
   }
 }
 
-pub spec fn is_rising(positions: [Size]) -> Bool {
-  every later in 0..positions.size {
-    every earlier in 0..later { positions[earlier] < positions[later] }
+pub spec fn is_rising(indexes: [Size]) -> Bool {
+  every later in 0..indexes.size {
+    every earlier in 0..later { indexes[earlier] < indexes[later] }
   }
 }
 
@@ -49,7 +49,7 @@ pub fn BoundsTree.new(take boxes: List<Bounds>) -> BoundsTree {
   BoundsTree { boxes, groups: Box.of(BoundsTree.new(groups)) }
 }
 
-// The positions of the boxes that the segment passes through, in order.
+// The indexes of the boxes that the segment passes through, in order.
 pub fn BoundsTree.along(self, segment: Segment) -> List<Size> {
   claim is_rising(result)
   claim every index in result {
@@ -83,7 +83,7 @@ pub fn BoundsTree.along(self, segment: Segment) -> List<Size> {
   found
 }
 
-// The positions of the boxes that may hold what's nearest to the point, or is as near to within a
+// The indexes of the boxes that may hold what's nearest to the point, or is as near to within a
 // micrometre, in order. A box is left out if all of some other box is nearer than that.
 pub fn BoundsTree.around(self, point: Point) -> List<Size> {
   proved require point.is_finite()

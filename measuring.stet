@@ -9,7 +9,7 @@ import ./survey { Survey }
 import ./survey_index { SurveyIndex }
 
 pub data Crossing {
-  // The survey's position in the list that was given to `cast`.
+  // The survey's number, counting from 0 in the list that was given to `cast`.
   survey: Size,
   date: Date,
 
@@ -83,15 +83,15 @@ fn crossings_along(segment: Segment, index: SurveyIndex) -> List<Crossing> {
 
   var crossings = List<Crossing>()
   nearby = index.along(segment)
-  for done, position in nearby {
+  for done, survey in nearby {
     invariant every crossing in crossings { is_a_distance(crossing, segment, index.surveys) }
     invariant every earlier in nearby[..done] {
       is_listed(earlier, crossings, segment, index.surveys)
     }
 
-    surveyed = index.surveys[position]
+    surveyed = index.surveys[survey]
     for distance in surveyed.distances_along(segment) {
-      crossings.push(Crossing { survey: position, date: surveyed.date, distance })
+      crossings.push(Crossing { survey, date: surveyed.date, distance })
     }
   }
 
@@ -108,9 +108,9 @@ pub spec fn lists_distances(crossings: [Crossing], segment: Segment, surveys: [S
         distance == crossing.distance
       }
   })
-    and every index, surveyed in surveys {
+    and every survey, surveyed in surveys {
       every distance in surveyed.distances_along(segment) {
-        any crossing in crossings { crossing.survey == index and crossing.distance == distance }
+        any crossing in crossings { crossing.survey == survey and crossing.distance == distance }
       }
     }
 }

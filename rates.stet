@@ -116,12 +116,12 @@ fn dates_beyond(whole: Transect, index: SurveyIndex) -> Set<Date> {
 
   crossed = Set.of(whole.crossings.map(crossing => crossing.date))
   doubled = whole.segment().doubled()
-  missed = index.along(doubled).filter(position => {
-    surveyed = index.surveys[position]
+  missed = index.along(doubled).filter(survey => {
+    surveyed = index.surveys[survey]
     not crossed.has(surveyed.date) and not surveyed.distances_along(doubled).is_empty()
   })
 
-  Set.of(missed.map(position => index.surveys[position].date))
+  Set.of(missed.map(survey => index.surveys[survey].date))
 }
 
 // The transect has no crossing of that date, but would have at twice its length.

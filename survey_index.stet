@@ -5,15 +5,15 @@ import ./bounds_tree { BoundsTree, is_rising }
 import ./segment { Segment }
 import ./survey { Survey }
 
-// `order` has the position in `surveys` of each of the areas.
+// `order` has the number of each area's survey, which is its index in `surveys`.
 pub type SurveyIndex { pub readonly surveys: [Survey], order: List<Size>, areas: BoundsTree }
   claim @order.size == @areas.boxes.size
-  claim every index in 0..@surveys.size { @order.has(index) }
+  claim every survey in 0..@surveys.size { @order.has(survey) }
   claim every later in 0..@order.size {
     every earlier in 0..later { @order[earlier] != @order[later] }
   }
-  claim every place, index in @order {
-    index < @surveys.size and identical(@areas.boxes[place], @surveys[index].area())
+  claim every place, survey in @order {
+    survey < @surveys.size and identical(@areas.boxes[place], @surveys[survey].area())
   }
 
 pub fn SurveyIndex.new(surveys: [Survey]) -> SurveyIndex {
@@ -21,16 +21,16 @@ pub fn SurveyIndex.new(surveys: [Survey]) -> SurveyIndex {
 
   // The tree needs neighbours to be in a row, and the surveys may be in any order.
   keys = surveys.map(surveyed => z_order(surveyed.area()))
-  order = List<Size>.filled_by(surveys.size, index => index).sorted_by(index => keys[index])
-  SurveyIndex { surveys, order, areas: BoundsTree.new(order.map(index => surveys[index].area())) }
+  order = List<Size>.filled_by(surveys.size, survey => survey).sorted_by(survey => keys[survey])
+  SurveyIndex { surveys, order, areas: BoundsTree.new(order.map(survey => surveys[survey].area())) }
 }
 
-// The positions of the surveys that the segment may meet, in order.
+// The numbers of the surveys that the segment may meet, in order.
 pub fn SurveyIndex.along(self, segment: Segment) -> List<Size> {
-  claim every index in result { index < @surveys.size }
+  claim every survey in result { survey < @surveys.size }
   claim is_rising(result)
-  claim every index, surveyed in @surveys {
-    result.has(index) or surveyed.distances_along(segment).is_empty()
+  claim every survey, surveyed in @surveys {
+    result.has(survey) or surveyed.distances_along(segment).is_empty()
   }
 
   @areas.along(segment).map(place => @order[place]).sorted()

@@ -3,7 +3,7 @@
 const smallest_uncertainty = 0.01
 const largest_uncertainty = 1000.0
 
-// The second case holds the survey's position in the list.
+// The second case holds the survey's number in the list.
 pub type UncertaintyError = not_one_for_each_survey | uncertainty_out_of_range(Size)
 
 UncertaintyError is Shown {

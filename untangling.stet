@@ -160,7 +160,7 @@ fn describe(transect: Transect, remainder: Transect?, reason: Conflict) -> Adjus
   }
 }
 
-// Each transect's number is its position in the list.
+// Each transect's number is its index in the list.
 pub spec fn are_as_cast(transects: [Transect]) -> Bool {
   every number, transect in transects { transect.number == number and transect.is_well_formed() }
 }

@@ -12,7 +12,7 @@ import ./survey_index { SurveyIndex }
 
 // This is all that a warning says of a survey, so it's safe for a restricted one.
 pub data CrossedSurvey {
-  // The survey's position in the list that was given to `cast`.
+  // The survey's number, counting from 0 in the list that was given to `cast`.
   survey: Size,
   date: Date,
 }
@@ -86,25 +86,25 @@ fn surveys_across(segment: Segment, index: SurveyIndex) -> List<CrossedSurvey> {
   claim lists_surveys(result, segment, index.surveys)
 
   met = index.along(segment)
-    .filter(position => not index.surveys[position].distances_along(segment).is_empty())
+    .filter(survey => not index.surveys[survey].distances_along(segment).is_empty())
   oldest_first(met, index.surveys)
 }
 
-// The sort is stable, so surveys with the same date stay in order of position.
-fn oldest_first(positions: [Size], surveys: [Survey]) -> List<CrossedSurvey> {
-  proved require is_rising(positions), every position in positions { position < surveys.size }
+// The sort is stable, so surveys with the same date stay in order of number.
+fn oldest_first(met: [Size], surveys: [Survey]) -> List<CrossedSurvey> {
+  proved require is_rising(met), every survey in met { survey < surveys.size }
 
   claim are_oldest_first(result)
   claim every crossed in result {
-    positions.has(crossed.survey) and crossed.date == surveys[crossed.survey].date
+    met.has(crossed.survey) and crossed.date == surveys[crossed.survey].date
   }
 
-  claim every position in positions {
-    any crossed in result { crossed.survey == position }
+  claim every survey in met {
+    any crossed in result { crossed.survey == survey }
   }
 
-  positions
-    .map(position => CrossedSurvey { survey: position, date: surveys[position].date })
+  met
+    .map(survey => CrossedSurvey { survey, date: surveys[survey].date })
     .sorted_by(crossed => crossed.date)
 }
 
@@ -150,16 +150,16 @@ internal spec fn Warning.is_true_of(
     and lists_surveys(@surveys, way, surveys)
 }
 
-// It has each survey that the segment meets once, and no other, by date and then by position.
+// It has each survey that the segment meets once, and no other, by date and then by number.
 pub spec fn lists_surveys(listed: [CrossedSurvey], segment: Segment, surveys: [Survey]) -> Bool {
   (every crossed in listed {
     crossed.survey < surveys.size
       and crossed == CrossedSurvey { survey: crossed.survey, date: surveys[crossed.survey].date }
       and not surveys[crossed.survey].distances_along(segment).is_empty()
   })
-    and (every position, surveyed in surveys {
+    and (every survey, surveyed in surveys {
       surveyed.distances_along(segment).is_empty()
-        or any crossed in listed { crossed.survey == position }
+        or any crossed in listed { crossed.survey == survey }
     })
     and are_oldest_first(listed)
 }
