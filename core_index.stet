@@ -85,21 +85,25 @@ fn CoreIndex.search(self, node: Size, transect: Transect, found: Conflict?) -> C
     descends(@cores.size + neighbour, 2 * node + 1)
   }
 
-  whole = transect.segment()
+  segment = transect.segment()
   if node >= @cores.size {
     neighbour = node - @cores.size
     if neighbour == transect.number { return found }
     core = @cores[neighbour] else return found
-    conflict = Conflict { neighbour, distance: whole.distance_to(core.segment()) else return found }
+    conflict = Conflict {
+      neighbour,
+      distance: segment.distance_to(core.segment()) else return found,
+    }
+
     return if found is some(known) and known.is_before(conflict) { known } else { conflict }
   }
 
   // The nearer child goes first, as a conflict in it often rules out the other.
-  (one, other) = (@branch(2 * node, whole), @branch(2 * node + 1, whole))
+  (one, other) = (@branch(2 * node, segment), @branch(2 * node + 1, segment))
   (nearer, farther) = if other.least < one.least { (other, one) } else { (one, other) }
   var first = found
-  if not nearer.is_beyond(first, whole) { first = @search(nearer.node, transect, first) }
-  if not farther.is_beyond(first, whole) { first = @search(farther.node, transect, first) }
+  if not nearer.is_beyond(first, segment) { first = @search(nearer.node, transect, first) }
+  if not farther.is_beyond(first, segment) { first = @search(farther.node, transect, first) }
   first
 }
 
@@ -111,14 +115,14 @@ fn Conflict.is_before(self, other: Conflict) -> Bool {
 // A node, and the least distance at which a segment could meet a core under it.
 data Branch { node: Size, least: F64 }
 
-fn CoreIndex.branch(self, node: Size, whole: Segment) -> Branch {
+fn CoreIndex.branch(self, node: Size, segment: Segment) -> Branch {
   proved require node >= 1
 
   claim result.node == node
   claim every neighbour in 0..@cores.size {
     if is_under(@cores.size + neighbour, node)
         and @cores[neighbour] is some(core)
-        and whole.distance_to(core.segment()) is some(distance) {
+        and segment.distance_to(core.segment()) is some(distance) {
       not distance < result.least
     }
   } by {
@@ -126,16 +130,16 @@ fn CoreIndex.branch(self, node: Size, whole: Segment) -> Branch {
         and is_under(@cores.size + neighbour, node)
         and @cores[neighbour] is some(core)
         and @sheaves[node] is some(held) {
-      meets_no_nearer(whole, held, core.segment())
+      meets_no_nearer(segment, held, core.segment())
     }
   }
 
   if node >= @cores.size { return Branch { node, least: 0.0 } }
-  Branch { node, least: @sheaves[node]?.least_distance(whole) else F64.infinity() }
+  Branch { node, least: @sheaves[node]?.least_distance(segment) else F64.infinity() }
 }
 
-fn Branch.is_beyond(self, found: Conflict?, whole: Segment) -> Bool {
-  (found?.distance else whole.length) < @least
+fn Branch.is_beyond(self, found: Conflict?, segment: Segment) -> Bool {
+  (found?.distance else segment.length) < @least
 }
 
 pub spec fn is_met_at(transect: Transect, cores: [Transect?], conflict: Conflict) -> Bool {
@@ -162,9 +166,9 @@ pub spec fn is_met_no_sooner(
 
 // The transect as it was cast meets this neighbour there, before the neighbour's farthest
 // shoreline.
-pub spec fn Conflict.is_between(self, whole: Transect, neighbour: Transect) -> Bool {
+pub spec fn Conflict.is_between(self, untrimmed: Transect, neighbour: Transect) -> Bool {
   neighbour.number == @neighbour
-    and neighbour.number != whole.number
+    and neighbour.number != untrimmed.number
     and neighbour.core() is some(core)
-    and whole.segment().distance_to(core.segment()) == some(@distance)
+    and untrimmed.segment().distance_to(core.segment()) == some(@distance)
 }

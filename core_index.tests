@@ -24,15 +24,15 @@ test "the index finds the conflict that trying every core finds" (seed: u64) {
   for core in added { index.add(core.number, core) }
 
   for core in cores {
-    whole = Transect { ..core, length: 300.0 * rng.float() }
-    conflicts = added.filter(other => other.number != whole.number).filter_map(other => {
+    untrimmed = Transect { ..core, length: 300.0 * rng.float() }
+    conflicts = added.filter(other => other.number != untrimmed.number).filter_map(other => {
       some(Conflict {
         neighbour: other.number,
-        distance: try whole.segment().distance_to(other.segment()),
+        distance: try untrimmed.segment().distance_to(other.segment()),
       })
     })
 
-    expect index.first_conflict(whole) == conflicts.min_by(conflict => conflict.distance)
+    expect index.first_conflict(untrimmed) == conflicts.min_by(conflict => conflict.distance)
   }
 }
 

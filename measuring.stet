@@ -126,14 +126,14 @@ pub spec fn Transect.is_well_formed(self) -> Bool {
     and every crossing in @crossings { 0.0 <= crossing.distance <= @length }
 }
 
-pub spec fn Transect.is_core_of(self, whole: Transect) -> Bool {
+pub spec fn Transect.is_core_of(self, untrimmed: Transect) -> Bool {
   @is_well_formed()
-    and @number == whole.number
+    and @number == untrimmed.number
     and identical(@farthest(), some(@length))
-    and identical(@origin, whole.origin)
-    and identical(@direction, whole.direction)
-    and @length <= whole.length
-    and identical(@crossings, whole.crossings.filter(crossing => crossing.distance <= @length))
+    and identical(@origin, untrimmed.origin)
+    and identical(@direction, untrimmed.direction)
+    and @length <= untrimmed.length
+    and identical(@crossings, untrimmed.crossings.filter(crossing => crossing.distance <= @length))
 }
 
 // What remains of it reaches every shoreline that's more than a micrometre short of the limit.

@@ -79,21 +79,26 @@ pub fn entry_for(
   claim result.is_true_of(kept, workings, choice, uncertainties)
   claim result.does_no_harm(kept, workings)
 
-  whole = workings.untrimmed[kept.number]
+  untrimmed = workings.untrimmed[kept.number]
   warned = warned_dates(kept.number, workings.warnings)
-  beyond = dates_beyond(whole, workings.index)
-  (chosen, left_out) = choose_positions(whole.crossings, kept.length, warned, beyond, choice)
+  beyond = dates_beyond(untrimmed, workings.index)
+  (chosen, left_out) = choose_positions(untrimmed.crossings, kept.length, warned, beyond, choice)
   Entry {
     transect: kept.number,
-    positions: chosen.map(crossing => position_at(crossing, whole, workings.index.surveys)),
+    positions: chosen.map(crossing => position_at(crossing, untrimmed, workings.index.surveys)),
     left_out,
     figures: figures_of(chosen, uncertainties),
   }
 }
 
-fn position_at(crossing: Crossing, whole: Transect, surveys: [Survey]) -> Position {
+fn position_at(crossing: Crossing, untrimmed: Transect, surveys: [Survey]) -> Position {
   Crossing { survey, date, distance } = crossing
-  Position { survey, date, distance, slant: surveys[survey].slant_at(whole.segment(), distance) }
+  Position {
+    survey,
+    date,
+    distance,
+    slant: surveys[survey].slant_at(untrimmed.segment(), distance),
+  }
 }
 
 fn warned_dates(transect: Size, warnings: [Warning]) -> Set<Date> {
@@ -111,11 +116,13 @@ fn warned_dates(transect: Size, warnings: [Warning]) -> Set<Date> {
 
 // A shoreline that's out of reach can't always be told from one that wasn't surveyed there, so
 // this looks as far again, and no farther.
-fn dates_beyond(whole: Transect, index: SurveyIndex) -> Set<Date> {
-  claim every date: Date { result.has(date) == is_beyond(date, whole, index.surveys) }
+fn dates_beyond(untrimmed: Transect, index: SurveyIndex) -> Set<Date> {
+  claim every date: Date {
+    result.has(date) == is_beyond(date, untrimmed, index.surveys)
+  }
 
-  crossed = Set.of(whole.crossings.map(crossing => crossing.date))
-  doubled = whole.segment().doubled()
+  crossed = Set.of(untrimmed.crossings.map(crossing => crossing.date))
+  doubled = untrimmed.segment().doubled()
   missed = index.along(doubled).filter(survey => {
     surveyed = index.surveys[survey]
     not crossed.has(surveyed.date) and not surveyed.distances_along(doubled).is_empty()
@@ -125,9 +132,9 @@ fn dates_beyond(whole: Transect, index: SurveyIndex) -> Set<Date> {
 }
 
 // The transect has no crossing of that date, but would have at twice its length.
-pub spec fn is_beyond(date: Date, whole: Transect, surveys: [Survey]) -> Bool {
-  (every crossing in whole.crossings { crossing.date != date }) and any surveyed in surveys {
-    surveyed.date == date and not surveyed.distances_along(whole.segment().doubled()).is_empty()
+pub spec fn is_beyond(date: Date, untrimmed: Transect, surveys: [Survey]) -> Bool {
+  (every crossing in untrimmed.crossings { crossing.date != date }) and any surveyed in surveys {
+    surveyed.date == date and not surveyed.distances_along(untrimmed.segment().doubled()).is_empty()
   }
 }
 
@@ -150,12 +157,14 @@ internal spec fn Entry.is_true_of(
     return false
   }
 
-  whole = workings.untrimmed[kept.number]
+  untrimmed = workings.untrimmed[kept.number]
   warned = warned_dates(kept.number, workings.warnings)
-  beyond = dates_beyond(whole, workings.index)
+  beyond = dates_beyond(untrimmed, workings.index)
   chosen = @positions.map(position => position.crossing())
-  are_sorted_out(chosen, @left_out, whole.crossings, kept.length, warned, beyond, choice)
-    and (every position in @positions { position.has_true_slant(whole, workings.index.surveys) })
+  are_sorted_out(chosen, @left_out, untrimmed.crossings, kept.length, warned, beyond, choice)
+    and (every position in @positions {
+      position.has_true_slant(untrimmed, workings.index.surveys)
+    })
     and (every crossing in chosen { crossing.distance.is_finite() })
     and identical(@figures, figures_of(chosen, uncertainties))
 }
@@ -165,9 +174,9 @@ internal spec fn Position.crossing(self) -> Crossing {
 }
 
 // It's that of the position's own survey, where the transect at full length meets it.
-internal spec fn Position.has_true_slant(self, whole: Transect, surveys: [Survey]) -> Bool {
+internal spec fn Position.has_true_slant(self, untrimmed: Transect, surveys: [Survey]) -> Bool {
   @survey < surveys.size and match surveys[@survey].points() {
-    some(points) => is_largest_slant(@slant, whole.segment(), @distance, points)
+    some(points) => is_largest_slant(@slant, untrimmed.segment(), @distance, points)
     none => @slant is none
   }
 }
@@ -191,9 +200,9 @@ internal spec fn Entry.rests_on(self, kept: Transect, warnings: [Warning]) -> Bo
 }
 
 // Each date that twice the length would reach either has a position or is left out.
-internal spec fn Entry.overlooks_nothing(self, whole: Transect, surveys: [Survey]) -> Bool {
+internal spec fn Entry.overlooks_nothing(self, untrimmed: Transect, surveys: [Survey]) -> Bool {
   every surveyed in surveys {
-    surveyed.distances_along(whole.segment().doubled()).is_empty()
+    surveyed.distances_along(untrimmed.segment().doubled()).is_empty()
       or (any position in @positions { position.date == surveyed.date })
       or any omitted in @left_out { omitted.date == surveyed.date }
   }

@@ -145,17 +145,17 @@ fn Shoreline.distances_along(self, segment: Segment) -> List<F64> {
   claim are_meetings(result, segment, @points)
 
   contacts = @contacts(segment)
-  wholes = joined(contacts)
-  distances = wholes.flat_map(ends)
-  prove every whole in wholes {
-    any distance in distances { distance == whole.near }
+  stretches = joined(contacts)
+  distances = stretches.flat_map(ends)
+  prove every stretch in stretches {
+    any distance in distances { distance == stretch.near }
   }
 
   prove every distance in distances {
-    any whole in wholes { distance == whole.near or distance == whole.far }
+    any stretch in stretches { distance == stretch.near or distance == stretch.far }
   }
 
-  proof meets_at_ends(distances, wholes, contacts, segment, @points)
+  proof meets_at_ends(distances, stretches, contacts, segment, @points)
   distances
 }
 
@@ -216,29 +216,30 @@ fn Shoreline.slant_at(self, segment: Segment, distance: F64) -> Slant? {
   largest
 }
 
-// Joins the stretches that touch, so that a point that two edges share is counted once.
-fn joined(stretches: [Stretch]) -> List<Stretch> {
-  proved require every stretch in stretches { stretch.near >= 0.0 and stretch.far >= 0.0 }
+// Joins the contacts that touch into stretches, so that a point that two edges share is counted
+// once.
+fn joined(contacts: [Stretch]) -> List<Stretch> {
+  proved require every contact in contacts { contact.near >= 0.0 and contact.far >= 0.0 }
 
-  claim every whole in result { is_made_from(whole, stretches) }
-  claim every stretch in stretches { starts_or_continues(stretch, result, stretches) }
+  claim every stretch in result { is_made_from(stretch, contacts) }
+  claim every contact in contacts { starts_or_continues(contact, result, contacts) }
 
-  var separate = List<Stretch>()
-  in_order = stretches.sorted_by(stretch => stretch.near)
-  for done, stretch in in_order {
-    invariant every whole in separate { is_made_from(whole, in_order[..done]) }
+  var stretches = List<Stretch>()
+  in_order = contacts.sorted_by(contact => contact.near)
+  for done, contact in in_order {
+    invariant every stretch in stretches { is_made_from(stretch, in_order[..done]) }
     invariant every earlier in in_order[..done] {
-      starts_or_continues(earlier, separate, stretches)
+      starts_or_continues(earlier, stretches, contacts)
     }
 
-    if edit separate.last() is some(last) and stretch.near <= last.far + touching {
-      last.far = max(last.far, stretch.far)
+    if edit stretches.last() is some(last) and contact.near <= last.far + touching {
+      last.far = max(last.far, contact.far)
     } else {
-      separate.push(stretch)
+      stretches.push(contact)
     }
   }
 
-  separate
+  stretches
 }
 
 fn ends(stretch: Stretch) -> List<F64> {

@@ -132,11 +132,11 @@ pub fn cast(baseline: [Point], surveys: [Survey], settings: Settings) -> Casting
   // It differs from what was first cast just as its adjustments say, and only where it has to.
   claim if succeeds {
     lines = baselines(baseline, settings)
-    whole = work_out(lines, surveys, settings).untrimmed
+    untrimmed = work_out(lines, surveys, settings).untrimmed
     identical(result.smoothed_baseline, lines.smoothed.points)
-      and is_true_report(whole, result.transects, result.adjustments)
-      and are_called_for(whole, result.transects, result.adjustments)
-      and respect_priority(whole, result.transects, result.adjustments)
+      and is_true_report(untrimmed, result.transects, result.adjustments)
+      and are_called_for(untrimmed, result.transects, result.adjustments)
+      and respect_priority(untrimmed, result.transects, result.adjustments)
   }
 
   // The warnings go by the baseline as it was drawn, and by the transects that are returned.
@@ -216,11 +216,11 @@ fn work_out(lines: Baselines, surveys: [Survey], settings: Settings) -> Workings
   claim identical(result.index.surveys, surveys)
   claim identical(
     result.untrimmed,
-    cast_in_full(lines.smoothed, SurveyIndex.new(surveys), settings),
+    cast_untrimmed(lines.smoothed, SurveyIndex.new(surveys), settings),
   )
 
   index = SurveyIndex.new(surveys)
-  untrimmed = cast_in_full(lines.smoothed, index, settings)
+  untrimmed = cast_untrimmed(lines.smoothed, index, settings)
   (kept, adjustments) = untangle(untrimmed)
   warnings = warnings_for(kept, lines.drawn, index)
   Workings { index, untrimmed, kept, adjustments, warnings }
@@ -248,7 +248,7 @@ fn baselines(baseline: [Point], settings: Settings) -> Baselines {
 }
 
 // Every transect, before any is trimmed or dropped.
-fn cast_in_full(baseline: Polyline, index: SurveyIndex, settings: Settings) -> List<Transect> {
+fn cast_untrimmed(baseline: Polyline, index: SurveyIndex, settings: Settings) -> List<Transect> {
   proved require smallest_distance <= settings.spacing <= largest_distance
 
   claim result.size <= 1_000_001

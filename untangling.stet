@@ -172,14 +172,18 @@ pub spec fn are_untangled(transects: [Transect]) -> Bool {
 }
 
 // Together, what's kept and the adjustments say exactly what became of each transect.
-pub spec fn is_true_report(cast: [Transect], kept: [Transect], adjustments: [Adjustment]) -> Bool {
+pub spec fn is_true_report(
+  untrimmed: [Transect],
+  kept: [Transect],
+  adjustments: [Adjustment],
+) -> Bool {
   is_report_in_order(kept, adjustments)
-    and (every whole in cast { is_accounted_for(whole, kept, adjustments) })
-    and (every transect in kept { is_cast_or_reported(transect, cast, adjustments) })
+    and (every transect in untrimmed { is_accounted_for(transect, kept, adjustments) })
+    and (every transect in kept { is_cast_or_reported(transect, untrimmed, adjustments) })
     and every adjustment in adjustments {
-      adjustment.transect < cast.size
+      adjustment.transect < untrimmed.size
         and adjustment.was_carried_out(kept)
-        and adjustment.counts_its_loss(cast[adjustment.transect])
+        and adjustment.counts_its_loss(untrimmed[adjustment.transect])
     }
 }
 
@@ -194,22 +198,26 @@ pub spec fn is_report_in_order(kept: [Transect], adjustments: [Adjustment]) -> B
 }
 
 // It's returned just as it was cast, or else an adjustment names it.
-pub spec fn is_accounted_for(cast: Transect, kept: [Transect], adjustments: [Adjustment]) -> Bool {
-  (any transect in kept { identical(transect, cast) })
-    or any adjustment in adjustments { adjustment.transect == cast.number }
+pub spec fn is_accounted_for(
+  untrimmed: Transect,
+  kept: [Transect],
+  adjustments: [Adjustment],
+) -> Bool {
+  (any transect in kept { identical(transect, untrimmed) })
+    or any adjustment in adjustments { adjustment.transect == untrimmed.number }
 }
 
 // A transect that's returned is either as it was cast, or cut back to one of its shorelines.
 pub spec fn is_cast_or_reported(
   kept: Transect,
-  cast: [Transect],
+  untrimmed: [Transect],
   adjustments: [Adjustment],
 ) -> Bool {
-  kept.number < cast.size
+  kept.number < untrimmed.size
     and if adjustments.any(adjustment => adjustment.transect == kept.number) {
-      kept.is_core_of(cast[kept.number])
+      kept.is_core_of(untrimmed[kept.number])
     } else {
-      identical(kept, cast[kept.number])
+      identical(kept, untrimmed[kept.number])
     }
 }
 
@@ -222,9 +230,9 @@ pub spec fn Adjustment.was_carried_out(self, kept: [Transect]) -> Bool {
   }
 }
 
-pub spec fn Adjustment.counts_its_loss(self, whole: Transect) -> Bool {
-  identical(@origin, whole.origin)
-    and @lost_crossings == whole.crossings.count(crossing => @removes(crossing))
+pub spec fn Adjustment.counts_its_loss(self, untrimmed: Transect) -> Bool {
+  identical(@origin, untrimmed.origin)
+    and @lost_crossings == untrimmed.crossings.count(crossing => @removes(crossing))
 }
 
 pub spec fn Adjustment.removes(self, crossing: Crossing) -> Bool {
@@ -235,50 +243,54 @@ pub spec fn Adjustment.removes(self, crossing: Crossing) -> Bool {
 }
 
 // Each adjustment's neighbour really is in the way, and nothing short of there is lost.
-pub spec fn are_called_for(cast: [Transect], kept: [Transect], adjustments: [Adjustment]) -> Bool {
+pub spec fn are_called_for(
+  untrimmed: [Transect],
+  kept: [Transect],
+  adjustments: [Adjustment],
+) -> Bool {
   every adjustment in adjustments {
-    adjustment.transect < cast.size
-      and adjustment.spares_the_rest(cast[adjustment.transect])
+    adjustment.transect < untrimmed.size
+      and adjustment.spares_the_rest(untrimmed[adjustment.transect])
       and any neighbour in kept {
-        adjustment.reason.is_between(cast[adjustment.transect], neighbour)
+        adjustment.reason.is_between(untrimmed[adjustment.transect], neighbour)
       }
   }
 }
 
-pub spec fn Adjustment.spares_the_rest(self, whole: Transect) -> Bool {
-  @spares_before(@reason.distance, whole)
+pub spec fn Adjustment.spares_the_rest(self, untrimmed: Transect) -> Bool {
+  @spares_before(@reason.distance, untrimmed)
 }
 
 // No crossing is removed that's more than a micrometre short of the limit.
-pub spec fn Adjustment.spares_before(self, limit: F64, whole: Transect) -> Bool {
-  every crossing in whole.crossings {
+pub spec fn Adjustment.spares_before(self, limit: F64, untrimmed: Transect) -> Bool {
+  every crossing in untrimmed.crossings {
     if crossing.distance + 1e-6 < limit { not @removes(crossing) }
   }
 }
 
 // A transect only loses the crossings from where one with priority over it is in its way.
 pub spec fn respect_priority(
-  cast: [Transect],
+  untrimmed: [Transect],
   kept: [Transect],
   adjustments: [Adjustment],
 ) -> Bool {
   every adjustment in adjustments {
     adjustment.lost_crossings == 0 or any neighbour in kept {
-      adjustment.transect < cast.size
-        and neighbour.number < cast.size
-        and has_priority(cast[neighbour.number], cast[adjustment.transect], cast)
+      adjustment.transect < untrimmed.size
+        and neighbour.number < untrimmed.size
+        and has_priority(untrimmed[neighbour.number], untrimmed[adjustment.transect], untrimmed)
         and neighbour.core() is some(core)
-        and cast[adjustment.transect].segment().distance_to(core.segment()) is some(distance)
-        and adjustment.spares_before(distance, cast[adjustment.transect])
+        and untrimmed[adjustment.transect].segment().distance_to(core.segment()) is some(distance)
+        and adjustment.spares_before(distance, untrimmed[adjustment.transect])
     }
   }
 }
 
 // Its farthest shoreline is nearer by over a micrometre, or else it's earlier on the baseline and
 // its shoreline is no farther, apart from ties.
-pub spec fn has_priority(one: Transect, other: Transect, cast: [Transect]) -> Bool {
+pub spec fn has_priority(one: Transect, other: Transect, untrimmed: [Transect]) -> Bool {
   (reach, other_reach) = (one.farthest() else 0.0, other.farthest() else 0.0)
-  reaches = cast.map(transect => transect.farthest() else 0.0)
+  reaches = untrimmed.map(transect => transect.farthest() else 0.0)
   reach + 1e-6 < other_reach
     or (one.number < other.number and has_no_gap(other_reach, reach, reaches))
 }

@@ -3,23 +3,25 @@
 part of measuring
 
 // The crossings that are short of a limit are just those up to the farthest of them.
-proof fn cut_at_farthest(whole: Transect, cut: Transect, limit: F64) {
+proof fn cut_at_farthest(untrimmed: Transect, cut: Transect, limit: F64) {
   require identical(
     cut.crossings,
-    whole.crossings.filter(crossing => crossing.distance + touching < limit),
+    untrimmed.crossings.filter(crossing => crossing.distance + touching < limit),
   )
 
-  claim if whole.is_well_formed() and cut.is_well_formed() and cut.farthest() is some(farthest) {
+  claim if untrimmed.is_well_formed()
+      and cut.is_well_formed()
+      and cut.farthest() is some(farthest) {
     farthest + touching < limit
       and identical(
         cut.crossings,
-        whole.crossings.filter(crossing => crossing.distance <= farthest),
+        untrimmed.crossings.filter(crossing => crossing.distance <= farthest),
       )
   }
 
-  if whole.is_well_formed() and cut.is_well_formed() and cut.farthest() is some(farthest) {
+  if untrimmed.is_well_formed() and cut.is_well_formed() and cut.farthest() is some(farthest) {
     prove farthest + touching < limit
-    prove every crossing in whole.crossings {
+    prove every crossing in untrimmed.crossings {
       (crossing.distance + touching < limit) == (crossing.distance <= farthest)
     } by {
       touching_keeps_order(crossing.distance, farthest)

@@ -3,20 +3,20 @@
 
 part of segment
 
-pub spec fn Segment.is_start_of(self, whole: Segment) -> Bool {
-  identical(@origin, whole.origin)
-    and identical(@direction, whole.direction)
-    and @length <= whole.length
+pub spec fn Segment.is_start_of(self, untrimmed: Segment) -> Bool {
+  identical(@origin, untrimmed.origin)
+    and identical(@direction, untrimmed.direction)
+    and @length <= untrimmed.length
 }
 
-proof fn start_is_covered(start: Segment, whole: Segment) {
-  require start.is_start_of(whole)
+proof fn start_is_covered(start: Segment, untrimmed: Segment) {
+  require start.is_start_of(untrimmed)
 
-  claim whole.bounds().covers(start.bounds())
+  claim untrimmed.bounds().covers(start.bounds())
 
-  stays_between(whole.origin.x, whole.direction.x, start.length, whole.length)
-  stays_between(whole.origin.y, whole.direction.y, start.length, whole.length)
-  covers_what_is_between(whole.origin, start.end(), whole.end())
+  stays_between(untrimmed.origin.x, untrimmed.direction.x, start.length, untrimmed.length)
+  stays_between(untrimmed.origin.y, untrimmed.direction.y, start.length, untrimmed.length)
+  covers_what_is_between(untrimmed.origin, start.end(), untrimmed.end())
 }
 
 // Rounding can't put the end of a shorter segment beyond that of a longer one.
@@ -26,28 +26,28 @@ proof fn stays_between(origin: F64, direction: F64, short: F64, long: F64) {
   claim is_between(origin, origin + direction * short, origin + direction * long)
 }
 
-pub proof fn start_stops_short(start: Segment, whole: Segment, other: Segment) {
-  require start.is_start_of(whole)
-  require if whole.distance_to(other) is some(distance) { start.length + touching < distance }
+pub proof fn start_stops_short(start: Segment, untrimmed: Segment, other: Segment) {
+  require start.is_start_of(untrimmed)
+  require if untrimmed.distance_to(other) is some(distance) { start.length + touching < distance }
 
   claim not start.runs_into(other)
 
-  start_is_covered(start, whole)
-  start_has_no_contact(start, whole, other.origin, other.end())
+  start_is_covered(start, untrimmed)
+  start_has_no_contact(start, untrimmed, other.origin, other.end())
 }
 
-proof fn start_has_no_contact(start: Segment, whole: Segment, a: Point, b: Point) {
-  require start.is_start_of(whole)
+proof fn start_has_no_contact(start: Segment, untrimmed: Segment, a: Point, b: Point) {
+  require start.is_start_of(untrimmed)
 
   claim if start.meeting_with_line(a, b, :transect) is some(found) and start.reaches(found) {
-    whole.contact(a, b, :transect) is some(stretch) and stretch.near <= start.length + touching
+    untrimmed.contact(a, b, :transect) is some(stretch) and stretch.near <= start.length + touching
   }
 
   prove identical(
     start.meeting_with_line(a, b, :transect),
-    whole.meeting_with_line(a, b, :transect),
+    untrimmed.meeting_with_line(a, b, :transect),
   )
-  prove 0.0 <= start.length + touching <= whole.length + touching
+  prove 0.0 <= start.length + touching <= untrimmed.length + touching
 }
 
 pub proof fn passes_what_it_touches(segment: Segment, a: Point, b: Point) {

@@ -2,9 +2,9 @@
 
 part of survey
 
-spec fn is_contact(stretch: Stretch, segment: Segment, points: [Point]) -> Bool {
-  segment.holds(stretch) and any edge in 0..points.size - 1 {
-    identical(contact_with(segment, points, edge), some(stretch))
+spec fn is_contact(contact: Stretch, segment: Segment, points: [Point]) -> Bool {
+  segment.holds(contact) and any edge in 0..points.size - 1 {
+    identical(contact_with(segment, points, edge), some(contact))
   }
 }
 
@@ -21,32 +21,32 @@ spec fn are_contacts(contacts: [Stretch], segment: Segment, points: [Point]) -> 
     }
 }
 
-spec fn is_made_from(whole: Stretch, stretches: [Stretch]) -> Bool {
-  (any stretch in stretches { stretch.near == whole.near })
-    and any stretch in stretches { stretch.far == whole.far }
+spec fn is_made_from(stretch: Stretch, contacts: [Stretch]) -> Bool {
+  (any contact in contacts { contact.near == stretch.near })
+    and any contact in contacts { contact.far == stretch.far }
 }
 
-spec fn starts_or_continues(stretch: Stretch, wholes: [Stretch], stretches: [Stretch]) -> Bool {
-  (any whole in wholes { whole.near == stretch.near })
-    or any nearer in stretches { stretch.continues(nearer) }
+spec fn starts_or_continues(contact: Stretch, stretches: [Stretch], contacts: [Stretch]) -> Bool {
+  (any stretch in stretches { stretch.near == contact.near })
+    or any nearer in contacts { contact.continues(nearer) }
 }
 
 proof fn meets_at_ends(
   distances: [F64],
-  wholes: [Stretch],
+  stretches: [Stretch],
   contacts: [Stretch],
   segment: Segment,
   points: [Point],
 ) {
   require are_contacts(contacts, segment, points)
-  require every whole in wholes { is_made_from(whole, contacts) }
-  require every contact in contacts { starts_or_continues(contact, wholes, contacts) }
-  require every whole in wholes {
-    any distance in distances { distance == whole.near }
+  require every stretch in stretches { is_made_from(stretch, contacts) }
+  require every contact in contacts { starts_or_continues(contact, stretches, contacts) }
+  require every stretch in stretches {
+    any distance in distances { distance == stretch.near }
   }
 
   require every distance in distances {
-    any whole in wholes { distance == whole.near or distance == whole.far }
+    any stretch in stretches { distance == stretch.near or distance == stretch.far }
   }
 
   claim are_meetings(distances, segment, points)

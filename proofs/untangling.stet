@@ -6,13 +6,13 @@ part of untangling
 spec fn gave_way_to(
   transect: Transect,
   neighbour: Int,
-  cast: [Transect],
+  untrimmed: [Transect],
   cores: [Transect?],
 ) -> Bool {
   0 <= neighbour < cores.size
     and transect.number < cores.size
-    and cast.size == cores.size
-    and has_priority(cast[neighbour], transect, cast)
+    and untrimmed.size == cores.size
+    and has_priority(untrimmed[neighbour], transect, untrimmed)
     and neighbour != transect.number
     and cores[neighbour] is some(core)
     and transect.segment().distance_to(core.segment()) is some(distance)
@@ -20,24 +20,24 @@ spec fn gave_way_to(
 }
 
 // It leaves just the transect's core, and loses crossings only to a neighbour with priority.
-spec fn is_for_priority(adjustment: Adjustment, cast: [Transect], cores: [Transect?]) -> Bool {
-  adjustment.transect < cast.size
-    and cast.size == cores.size
+spec fn is_for_priority(adjustment: Adjustment, untrimmed: [Transect], cores: [Transect?]) -> Bool {
+  adjustment.transect < untrimmed.size
+    and untrimmed.size == cores.size
     and (if cores[adjustment.transect] is some(core) {
       adjustment.action is :trimmed(length) and length == core.length
     })
     and (adjustment.lost_crossings == 0 or any neighbour in 0..cores.size {
-      gave_way_to(cast[adjustment.transect], neighbour, cast, cores)
+      gave_way_to(untrimmed[adjustment.transect], neighbour, untrimmed, cores)
     })
 }
 
 proof fn gave_way_to_kept(
-  cast: [Transect],
+  untrimmed: [Transect],
   cores: [Transect?],
   kept: [Transect],
   adjustments: [Adjustment],
 ) {
-  require every number, transect in cast { transect.number == number }
+  require every number, transect in untrimmed { transect.number == number }
   require every transect in kept {
     transect.number < cores.size and identical(cores[transect.number], transect.core())
   }
@@ -48,9 +48,9 @@ proof fn gave_way_to_kept(
     }
   }
 
-  require every adjustment in adjustments { is_for_priority(adjustment, cast, cores) }
+  require every adjustment in adjustments { is_for_priority(adjustment, untrimmed, cores) }
 
-  claim respect_priority(cast, kept, adjustments)
+  claim respect_priority(untrimmed, kept, adjustments)
 }
 
 spec fn are_cores_of(cores: [Transect?], transects: [Transect]) -> Bool {
@@ -74,10 +74,10 @@ spec fn crosses_no_other(transect: Transect, number: Int, cores: [Transect?]) ->
 }
 
 // It has kept all of its shorelines, unless a neighbour is in its way.
-spec fn is_settled(transect: Transect, cast: [Transect], cores: [Transect?]) -> Bool {
+spec fn is_settled(transect: Transect, untrimmed: [Transect], cores: [Transect?]) -> Bool {
   transect.number < cores.size
     and (identical(cores[transect.number], transect.core())
-      or any neighbour in 0..cores.size { gave_way_to(transect, neighbour, cast, cores) })
+      or any neighbour in 0..cores.size { gave_way_to(transect, neighbour, untrimmed, cores) })
 }
 
 spec fn is_clear(transect: Transect, cores: [Transect?]) -> Bool {

@@ -10,7 +10,7 @@ import transects {
 import ../helpers { Sketch, distance_to_line, line, new_year, point, sketched }
 
 // A transect that's cast by itself has no neighbour to give way to.
-fn untrimmed(transect: Transect, surveys: [Survey], length: F64) -> List<Crossing> {
+fn crossings_alone(transect: Transect, surveys: [Survey], length: F64) -> List<Crossing> {
   ahead = point(transect.direction.y, -transect.direction.x)
   settings = Settings { spacing: 1e8, length, shore: :left, smoothing: 1e8 }
   cast([transect.origin, transect.origin + ahead * 1e6], surveys, settings).transects[0].crossings
@@ -121,17 +121,17 @@ fn checked_rates(
 
   dates = Set.of(surveys.map(survey => survey.date)).keys().sorted()
   for i, transect in casting.transects {
-    whole = untrimmed(transect, surveys, settings.length)
+    untrimmed = crossings_alone(transect, surveys, settings.length)
 
     // No length over 1e8 is allowed, and none of these shorelines is farther than that.
-    twice = untrimmed(transect, surveys, min(2.0 * settings.length, 1e8))
+    twice = crossings_alone(transect, surveys, min(2.0 * settings.length, 1e8))
     warned =
       casting.warnings.filter(it => it.transect == transect.number).flat_map(it => it.surveys)
     var positions = List<Crossing>(), left_out = List<LeftOut>()
     for date in dates {
       if warned.any(crossed => crossed.date == date) {
         left_out.push(LeftOut { date, reason: :warning })
-      } else if position_on(date, whole, choice) is some(chosen) {
+      } else if position_on(date, untrimmed, choice) is some(chosen) {
         kept = transect.crossings.first_where(crossing => {
           crossing.survey == chosen.survey and crossing.distance.is_near(chosen.distance, 1e-7)
         })

@@ -37,12 +37,12 @@ fn expect_apart(transects: [Transect]) {
     part = measuring_part(other) else continue
     for transect in transects {
       if transect.number == other.number { continue }
-      whole = [transect.origin, place_on(transect, transect.length)]
-      expect intersection(whole[0], whole[1], part[0], part[1]) is none
+      ends = [transect.origin, place_on(transect, transect.length)]
+      expect intersection(ends[0], ends[1], part[0], part[1]) is none
 
       // These catch two that overlap on one line.
-      expect whole.all(end => distance_to_line(end, part) > 1e-7)
-      expect part.all(end => distance_to_line(end, whole) > 1e-7)
+      expect ends.all(end => distance_to_line(end, part) > 1e-7)
+      expect part.all(end => distance_to_line(end, ends) > 1e-7)
     }
   }
 }
@@ -80,10 +80,10 @@ fn expect_true_crossings(
   }
 }
 
-// `uncut` is the same casting without shorelines, which has every transect at its full length.
-fn expect_explained(casting: Casting, uncut: [Transect]) {
+// `untrimmed` is the same casting without shorelines, which has every transect at its full length.
+fn expect_explained(casting: Casting, untrimmed: [Transect]) {
   expect casting.transects.map(transect => transect.number).is_sorted()
-  for original in uncut {
+  for original in untrimmed {
     returned = casting.transects.filter(transect => transect.number == original.number)
     expect returned.all(it => it.origin == original.origin and it.direction == original.direction)
 
@@ -108,9 +108,9 @@ fn expect_explained(casting: Casting, uncut: [Transect]) {
 }
 
 // Whatever an adjusted transect would have crossed before its conflict, it still reaches.
-fn expect_nothing_wasted(casting: Casting, uncut: [Transect], shorelines: [List<Point>]) {
+fn expect_nothing_wasted(casting: Casting, untrimmed: [Transect], shorelines: [List<Point>]) {
   for adjustment in casting.adjustments {
-    original = uncut[adjustment.transect]
+    original = untrimmed[adjustment.transect]
     conflict = place_on(original, adjustment.reason.distance)
     for shoreline in shorelines {
       for i in 1..shoreline.size {
@@ -199,9 +199,9 @@ fn checked_cast(baseline: [Point], shorelines: [List<Point>], settings: Settings
     expect_true_crossings(transect, transect.length < settings.length, shorelines, surveys)
   }
 
-  uncut = cast(baseline, [], settings).transects
-  expect_explained(casting, uncut)
-  expect_nothing_wasted(casting, uncut, shorelines)
+  untrimmed = cast(baseline, [], settings).transects
+  expect_explained(casting, untrimmed)
+  expect_nothing_wasted(casting, untrimmed, shorelines)
   casting
 }
 
