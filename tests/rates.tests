@@ -6,13 +6,7 @@ import transects {
   cast_rates,
 }
 import ../helpers { line, new_year }
-
-const straight = line([(0.0, 0.0), (100.0, 0.0)])
-const usual = Settings { spacing: 50.0, length: 200.0, shore: :left }
-
-fn along(year: Int, points: [(F64, F64)]) -> Survey { Survey.open(new_year(year), line(points)) }
-
-fn level(year: Int, y: F64) -> Survey { along(year, [(-10.0, y), (110.0, y)]) }
+import ./coasts { along, level, straight, straightened, tray, usual }
 
 // Each position's survey and distance, to four places.
 fn positions_of(entry: Entry) -> List<(Int, F64)> {
@@ -195,9 +189,6 @@ test "a dropped transect has no entry, and is set aside" {
   expect trends(rates) == [none, -0.5]
   expect tally(rates.summary) == (1, 2, 1, -0.5) and lowest(rates.summary) == (2, -0.5)
 }
-
-const tray = line([(0.0, 0.0), (0.0, -20.0), (100.0, -20.0), (100.0, 0.0)])
-const straightened = Settings { ..usual, smoothing: 1e6 }
 
 fn spit() -> List<Survey> {
   hook = along(1992, [(40.0, -9.0), (70.0, -9.0), (70.0, 120.0), (40.0, 120.0)])

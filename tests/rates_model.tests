@@ -8,6 +8,7 @@ import transects {
   Trend, cast, cast_rates,
 }
 import ../helpers { Sketch, distance_to_line, line, new_year, point, sketched }
+import ./coasts { frame, straight, usual }
 
 // A transect that's cast by itself has no neighbour to give way to.
 fn crossings_alone(transect: Transect, surveys: [Survey], length: F64) -> List<Crossing> {
@@ -158,8 +159,6 @@ fn checked_rates(
   rates
 }
 
-const frame = line([(-60.0, -60.0), (60.0, -60.0), (60.0, 60.0), (-60.0, 60.0), (-60.0, -60.0)])
-
 test "the rates follow the rules for lines on a grid" (baseline: Sketch, a: Sketch, b: Sketch) {
   if baseline.all(cell => cell == baseline[0]) { return }
   shorelines = [(2010, sketched(a)), (2000, frame), (2010, sketched(b)), (1990, sketched(b))]
@@ -226,7 +225,7 @@ test "the rates follow the rules round a barrier island" (seed: u64) {
 }
 
 // Not every island does, since the transects at its tips may be dropped.
-test "a generated island has dates left out for both reasons" {
+test "a generated island has dates left out for a warning, and others for trimming" {
   rates = checked_island(0, :farthest)
   expect rates.entries.any(entry => entry.left_out.any(omitted => omitted.reason is :warning))
   expect rates.entries.any(entry => entry.left_out.any(omitted => omitted.reason is :trimming))
@@ -245,8 +244,7 @@ test "a shore that stays within 100 m is never summed up as moving much faster t
     Survey.open(Date.from_day_number(day), line([(F64(from), F64(y)), (110.0, F64(y))]))
   })
 
-  settings = Settings { spacing: 50.0, length: 200.0, shore: :left }
-  rates = checked_rates(line([(0.0, 0.0), (100.0, 0.0)]), surveys, settings, :nearest, none)
+  rates = checked_rates(straight, surveys, usual, :nearest, none)
   expect (rates.summary.mean_trend else 0.0).abs() <= 200.0
 }
 

@@ -5,6 +5,7 @@ import math { tau }
 import random
 import transects { Casting, CrossedSurvey, Point, Settings, Survey, Transect, Warning, cast }
 import ../helpers { Sketch, distance_to_line, line, new_year, point, sketched }
+import ./coasts { arc, circle, frame, straight, usual }
 
 fn place_on(transect: Transect, distance: F64) -> Point {
   transect.origin + transect.direction * distance
@@ -205,8 +206,6 @@ fn checked_cast(baseline: [Point], shorelines: [List<Point>], settings: Settings
   casting
 }
 
-const frame = line([(-60.0, -60.0), (60.0, -60.0), (60.0, 60.0), (-60.0, 60.0), (-60.0, -60.0)])
-
 test "the rules hold for lines on a grid" (baseline: Sketch, first: Sketch, second: Sketch) {
   if baseline.all(cell => cell == baseline[0]) { return }
   shorelines = [sketched(first), frame, sketched(second)].filter(points => points.size >= 2)
@@ -238,8 +237,7 @@ test "the earlier of two with equally far shorelines is kept, whichever way the 
 test "a shoreline that all but runs along a transect is listed, whichever way it runs" {
   points = line([(49.999_999_1, -10.0), (50.000_002, 290.0)])
   survey = Survey.open(new_year(2020), each(points, points.reversed()))
-  settings = Settings { spacing: 50.0, length: 200.0, shore: :left }
-  transects = cast(line([(0.0, 0.0), (100.0, 0.0)]), [survey], settings).transects
+  transects = cast(straight, [survey], usual).transects
   expect transects.map(it => it.crossings.map(crossing => crossing.distance.round_to(1)))
     == [[], [0.0, 83.1], []]
 }
@@ -288,24 +286,13 @@ test "the rules hold when smoothing carries the baseline ashore, anywhere on the
 }
 
 test "the rules hold when every transect aims at the middle of an island" {
-  circle = List.filled_by(361, i => point(F64(i).to_radians().cos(), F64(i).to_radians().sin()))
-  baseline = circle.map(place => place * 100)
-  island = circle.map(place => place * 30)
-  casting =
-    checked_cast(baseline, [island], Settings { spacing: 10.0, length: 150.0, shore: :left })
+  settings = Settings { spacing: 10.0, length: 150.0, shore: :left }
+  casting = checked_cast(circle(100.0), [circle(30.0)], settings)
 
   // Every one keeps the near side of the island, including those where the ring was closed.
   expect casting.transects.size == 62
   expect casting.adjustments.all(adjustment => adjustment.action is :trimmed(_))
   expect casting.transects.all(transect => transect.crossings[0].distance.is_near(69.3, 0.1))
-}
-
-// Runs anticlockwise round the map's origin, through this many radians.
-fn arc(radius: F64, angle: F64, edges: Int) -> List<Point> {
-  List.filled_by(edges + 1, i => {
-    turned = angle * F64(i) / F64(edges)
-    point(turned.cos(), turned.sin()) * radius
-  })
 }
 
 test "long smoothing doesn't make close transects cross on a gentle bend" {
@@ -332,9 +319,9 @@ test "transects from a circle only meet near its centre, at any spacing and smoo
   // The last transect is most of a spacing short of the first.
   spacing = tau * smoothed_radius / (F64(count) - 0.1)
   smoothing = 2.0 * half_angle * F64(radius)
-  shore = Survey.open(new_year(2020), arc(0.1 * smoothed_radius, tau, 100))
+  shore = Survey.open(new_year(2020), circle(0.1 * smoothed_radius, 100))
   settings = Settings { spacing, length: 0.91 * smoothed_radius, shore: :left, smoothing }
-  casting = cast(arc(F64(radius), tau, 5000), [shore], settings)
+  casting = cast(circle(F64(radius), 5000), [shore], settings)
   expect casting.adjustments.size == 0
   expect casting.transects.size == count
   for transect in casting.transects {
@@ -350,10 +337,10 @@ fn length_of(points: [Point]) -> F64 {
 }
 
 test "a ring that's divided into 60 spacings has 60 transects, and loses none" {
-  ring = arc(500.0, tau, 40)
+  ring = circle(500.0, 40)
   settings = Settings { spacing: 50.0, length: 150.0, shore: :left, smoothing: 200.0 }
   spacing = length_of(cast(ring, [], settings).smoothed_baseline) / 60.0
-  casting = checked_cast(ring, [arc(400.0, tau, 77)], Settings { ..settings, spacing })
+  casting = checked_cast(ring, [circle(400.0, 77)], Settings { ..settings, spacing })
   expect casting.adjustments == []
   expect casting.transects.size == 60
 }
@@ -362,15 +349,15 @@ type Hundredths = Int where -49 <= it <= 49
 
 test "a ring that's shorter than a spacing has one transect" {
   settings = Settings { spacing: each(700.0, 1e8), length: 50.0, shore: :left, smoothing: 10.0 }
-  expect cast(arc(100.0, tau, 40), [], settings).transects.size == 1
+  expect cast(circle(100.0, 40), [], settings).transects.size == 1
 }
 
 test "the last transect on a ring doesn't crowd the first" (count: Count, left_over: Hundredths) {
-  ring = arc(500.0, tau, 500)
+  ring = circle(500.0, 500)
   settings = Settings { spacing: 50.0, length: 400.0, shore: :left, smoothing: 200.0 }
   length = length_of(cast(ring, [], settings).smoothed_baseline)
   spacing = length / (F64(count) + F64(left_over) / 100.0)
-  shore = Survey.open(new_year(2020), arc(150.0, tau, 100))
+  shore = Survey.open(new_year(2020), circle(150.0, 100))
   casting = cast(ring, [shore], Settings { ..settings, spacing })
   expect casting.adjustments == []
   expect casting.transects.size == count

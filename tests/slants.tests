@@ -1,14 +1,8 @@
 // Checks the slants in a cast's rates, as a user of the package would.
 
-import transects { Choice, Rates, Settings, Survey, cast_rates }
+import transects { Choice, Rates, Survey, cast_rates }
 import ../helpers { line, new_year }
-
-const straight = line([(0.0, 0.0), (100.0, 0.0)])
-const usual = Settings { spacing: 50.0, length: 200.0, shore: :left }
-
-fn along(year: Int, points: [(F64, F64)]) -> Survey { Survey.open(new_year(year), line(points)) }
-
-fn level(year: Int) -> Survey { along(year, [(-10.0, 50.0), (110.0, 50.0)]) }
+import ./coasts { along, level, straight, straightened, tray, usual }
 
 // These give a list for each entry, to four places.
 fn slants(rates: Rates) -> List<List<F64?>> {
@@ -26,7 +20,7 @@ fn mentions(rates: Rates) -> List<Text?> {
 
 test "each position has a slant, whichever way round its survey runs" {
   points = each([(-10.0, 36.0), (60.0, 64.0)], [(60.0, 64.0), (-10.0, 36.0)])
-  rates = cast_rates(straight, [level(2000), along(2020, points)], usual)
+  rates = cast_rates(straight, [level(2000, 50.0), along(2020, points)], usual)
   expect slants(rates) == [[0.0, 21.8014], [0.0, 21.8014], [0.0]]
   expect mentions(rates) == [none, none, none]
 }
@@ -34,7 +28,7 @@ test "each position has a slant, whichever way round its survey runs" {
 const steep = [(-10.0, 20.0), (60.0, 160.0)]
 
 test "a steep slant changes no rate, and sets no transect aside" {
-  rates = cast_rates(straight, [level(2000), along(2020, steep)], usual)
+  rates = cast_rates(straight, [level(2000, 50.0), along(2020, steep)], usual)
   expect slants(rates) == [[0.0, 63.4349], [0.0, 63.4349], [0.0]]
   expect mentions(rates) == ["63 degrees", "63 degrees", none]
   expect rates.summary.counted == 2
@@ -81,15 +75,17 @@ test "a slant goes by the transect's direction, and not by the map's" {
 
 test "another survey of the same date has no say in a position's slant" {
   through = along(2000, [(40.0, 30.0), (60.0, 70.0)])
-  expect slants(cast_rates(straight, [level(2000), through], usual))[1] == [0.0]
-  expect slants(cast_rates(straight, [through, level(2000)], usual))[1] == [63.4349]
+  expect slants(cast_rates(straight, [level(2000, 50.0), through], usual))[1] == [0.0]
+  expect slants(cast_rates(straight, [through, level(2000, 50.0)], usual))[1] == [63.4349]
 }
 
 test "a restricted survey's positions have no slant, and are still used" {
-  rates = cast_rates(straight, [level(2000), Survey.restricted(new_year(2020), line(steep))], usual)
+  rates =
+    cast_rates(straight, [level(2000, 50.0), Survey.restricted(new_year(2020), line(steep))], usual)
   expect slants(rates) == [[0.0, none], [0.0, none], [0.0]]
     and mentions(rates) == [none, none, none]
-  expect rates.summary == cast_rates(straight, [level(2000), along(2020, steep)], usual).summary
+  expect rates.summary
+    == cast_rates(straight, [level(2000, 50.0), along(2020, steep)], usual).summary
 }
 
 // With slants, the lines through the first two positions would meet at the surveyed peak.
@@ -119,15 +115,14 @@ test "a sentence gives the greatest of the slants that its positions have" {
 }
 
 test "a slant ends the sentence, with or without a rate" {
-  expect "{cast_rates(straight, [level(2000), along(2020, steep)], usual).entries[1]}"
+  expect "{cast_rates(straight, [level(2000, 50.0), along(2020, steep)], usual).entries[1]}"
     == "transect 1 has a trend of -4.5000 m a year, an end-point rate of -4.5000 m a year, a net "
       + "movement of -90.00 m and an envelope of 90.00 m, from 2 positions, and meets a shoreline "
       + "at a slant of 63 degrees"
 
   // Transect 1 starts across the survey of 1992, so its slant of 80 isn't given.
-  tray = line([(0.0, 0.0), (0.0, -20.0), (100.0, -20.0), (100.0, 0.0)])
   surveys = [along(1992, [(40.0, -9.0), (60.0, -9.0)]), tilted(1992, 80.0), tilted(2000, 50.0)]
-  expect "{cast_rates(tray, surveys, Settings { ..usual, smoothing: 1e6 }).entries[1]}"
+  expect "{cast_rates(tray, surveys, straightened).entries[1]}"
     == "transect 1 has 1 position, which is too few for a rate, and leaves out 1992-01-01 because "
       + "the transect's warning names it, and meets a shoreline at a slant of 50 degrees"
 }

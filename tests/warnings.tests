@@ -1,9 +1,10 @@
 // Checks the warnings about smoothing, as a user of the package would.
 
 import transects { CrossedSurvey, Point, Settings, Survey, Warning, cast }
-import ../helpers { line, new_year, point }
+import ../helpers { line, new_year }
+import ./coasts { along, circle, straight, straightened, tray }
 
-const usual = Settings { spacing: 100.0, length: 100.0, shore: :left }
+const coarse = Settings { spacing: 100.0, length: 100.0, shore: :left }
 const round_a_point = line([(-500.0, 0.0), (0.0, 0.0), (0.0, 500.0)])
 
 // The right-angled shoreline that's this far inside that baseline.
@@ -15,12 +16,8 @@ fn headland_surveys() -> List<Survey> {
   [Survey.open(new_year(1990), headland(20.0)), Survey.open(new_year(2020), headland(60.0))]
 }
 
-fn ring(radius: F64) -> List<Point> {
-  List.filled_by(361, i => point(F64(i).to_radians().cos(), F64(i).to_radians().sin()) * radius)
-}
-
 test "a transect that smoothing carries behind a shoreline has a warning" {
-  casting = cast(round_a_point, headland_surveys(), usual)
+  casting = cast(round_a_point, headland_surveys(), coarse)
   expect casting.transects.size == 10
 
   fifth = casting.transects[5]
@@ -32,19 +29,19 @@ test "a transect that smoothing carries behind a shoreline has a warning" {
 }
 
 test "with less smoothing, it has none" {
-  casting = cast(round_a_point, headland_surveys(), Settings { ..usual, smoothing: 100.0 })
+  casting = cast(round_a_point, headland_surveys(), Settings { ..coarse, smoothing: 100.0 })
   expect casting.transects.size == 10
   expect casting.warnings == []
 }
 
 test "round a small island, every transect has a warning, with the oldest survey first" {
   surveys = [
-    Survey.restricted(new_year(2010), ring(112.0)),
-    Survey.open(new_year(2000), ring(120.0)),
-    Survey.open(new_year(2020), ring(100.0)),
+    Survey.restricted(new_year(2010), circle(112.0)),
+    Survey.open(new_year(2000), circle(120.0)),
+    Survey.open(new_year(2020), circle(100.0)),
   ]
 
-  casting = cast(ring(150.0), surveys, usual)
+  casting = cast(circle(150.0), surveys, coarse)
   expect casting.transects.size == 7
   expect casting.warnings.map(warning => warning.transect) == [0, 1, 2, 3, 4, 5, 6]
   expect casting.warnings.all(warning => warning.surveys.map(crossed => crossed.survey) == [1, 0])
@@ -55,28 +52,24 @@ test "round a small island, every transect has a warning, with the oldest survey
 
 test "an origin that's on the drawn baseline has no warning, even on a shoreline" {
   surveys = [Survey.open(new_year(2020), line([(0.0, -10.0), (100.0, 10.0)]))]
-  casting = cast(line([(0.0, 0.0), (100.0, 0.0)]), surveys, Settings { ..usual, spacing: 50.0 })
+  casting = cast(straight, surveys, Settings { ..coarse, spacing: 50.0 })
   expect casting.transects[1].crossings.map(crossing => crossing.distance) == [0.0]
   expect casting.warnings == []
 }
 
-// This much smoothing gives the straight line between the ends, so with ends at (0, 0) and (100, 0)
-// transect 1 starts at (50, 0).
-const straightened = Settings { ..usual, spacing: 50.0, smoothing: 1e6 }
-
-fn warned_of(baseline: [(F64, F64)], shoreline: [(F64, F64)]) -> List<Int> {
-  casting = cast(line(baseline), [Survey.open(new_year(2020), line(shoreline))], straightened)
+// The baseline's ends are at (0, 0) and (100, 0), so transect 1 starts at (50, 0).
+fn warned_of(baseline: [Point], shoreline: [(F64, F64)]) -> List<Int> {
+  casting = cast(baseline, [along(2020, shoreline)], Settings { ..straightened, length: 100.0 })
   casting.warnings.map(warning => warning.transect)
 }
 
 test "an origin has to be over a micrometre from the drawn baseline" {
   shoreline = [(40.0, 0.0), (60.0, 0.0)]
-  expect warned_of([(0.0, 0.0), (50.0, -0.9e-6), (100.0, 0.0)], shoreline) == []
-  expect warned_of([(0.0, 0.0), (50.0, -1.1e-6), (100.0, 0.0)], shoreline) == [1]
+  expect warned_of(line([(0.0, 0.0), (50.0, -0.9e-6), (100.0, 0.0)]), shoreline) == []
+  expect warned_of(line([(0.0, 0.0), (50.0, -1.1e-6), (100.0, 0.0)]), shoreline) == [1]
 }
 
 test "a shoreline counts if it touches the line back to the baseline, and not if it's just clear" {
-  tray = [(0.0, 0.0), (0.0, -20.0), (100.0, -20.0), (100.0, 0.0)]
   expect warned_of(tray, [(40.0, 0.0), (60.0, 0.0)]) == [1]
   expect warned_of(tray, [(40.0, -20.0), (60.0, -20.0)]) == [1]
   expect warned_of(tray, [(40.0, -9.0), (50.0, -9.0)]) == [1]
@@ -87,7 +80,7 @@ test "a shoreline counts if it touches the line back to the baseline, and not if
 }
 
 test "of two places that are equally near, only the first along the baseline counts" {
-  notch = [(0.0, 0.0), (50.0, -50.0), (100.0, 0.0)]
+  notch = line([(0.0, 0.0), (50.0, -50.0), (100.0, 0.0)])
   (west, east) = ([(40.0, -5.0), (40.0, -30.0)], [(60.0, -5.0), (60.0, -30.0)])
   expect warned_of(notch, west) == [1] and warned_of(notch, east) == []
   expect warned_of(notch.reversed(), west) == [] and warned_of(notch.reversed(), east) == [1]
@@ -97,18 +90,18 @@ test "surveys with one date are each listed once, in my order, and the date is p
   spit = headland(5.0) + headland(10.0).reversed()
   surveys =
     [headland(15.0), spit, headland(20.0)].map(points => Survey.open(new_year(1990), points))
-  [warning] = cast(round_a_point, surveys, usual).warnings.filter(it => it.transect == 5)
+  [warning] = cast(round_a_point, surveys, coarse).warnings.filter(it => it.transect == 5)
     else panic("transect 5 should have one warning")
   expect warning.surveys.map(crossed => crossed.survey) == [0, 1, 2]
   expect "{warning}".starts_with("transect 5 starts across the shoreline of 1990-01-01 from the")
 }
 
 test "a trimmed transect has its warning, and a dropped one has none" {
-  shorelines = [ring(140.0), if each(false, true) { ring(50.0) } else { ring(130.0) }]
+  shorelines = [circle(140.0), if each(false, true) { circle(50.0) } else { circle(130.0) }]
   surveys = shorelines.map(points => Survey.open(new_year(2020), points))
-  casting = cast(ring(150.0), surveys, Settings { ..usual, length: 300.0 })
+  casting = cast(circle(150.0), surveys, Settings { ..coarse, length: 300.0 })
   expect not casting.adjustments.is_empty()
-  expect casting.adjustments.all(it => (it.action is :dropped) == (shorelines[1] == ring(130.0)))
+  expect casting.adjustments.all(it => (it.action is :dropped) == (shorelines[1] == circle(130.0)))
   expect casting.warnings.map(it => it.transect) == casting.transects.map(it => it.number)
 }
 
@@ -117,12 +110,12 @@ test "a warning doesn't tell where a restricted shoreline is, or how often it's 
   other = [headland(25.0) + headland(23.0).reversed(), headland(21.0)]
   warnings = [one, other].map(shorelines => {
     surveys = shorelines.map(points => Survey.restricted(new_year(1990), points))
-    cast(round_a_point, surveys, usual).warnings
+    cast(round_a_point, surveys, coarse).warnings
   })
 
   expect warnings[0].size == 1 and warnings[0] == warnings[1]
 }
 
 test "a baseline that was drawn on land isn't noticed" {
-  expect cast(headland(70.0), headland_surveys(), usual).warnings == []
+  expect cast(headland(70.0), headland_surveys(), coarse).warnings == []
 }
