@@ -4,6 +4,7 @@
 import random
 import time { Date }
 import transects { Point, Settings, Survey, cast }
+import ./support { run_in_time }
 
 const coast_length = 60_000.0
 const edge_count = 12_000
@@ -52,16 +53,10 @@ fn run(trial: Trial) -> (Int, Duration) {
   (crossings, time)
 }
 
-// The machine may be busy for a moment, so a slow trial is timed again.
 fn keeps_up(trial: Trial) -> Bool {
-  for _ in 0..3 {
-    (usual_crossings, usual_time) = run(Trial {})
-    (crossings, time) = run(trial)
-    if crossings != usual_crossings or crossings < 120_000 { return false }
-    if time <= usual_time * slowest_ratio { return true }
-  }
-
-  false
+  (usual_crossings, crossings) =
+    run_in_time(slowest_ratio, () => run(Trial {}), () => run(trial)) else return false
+  crossings == usual_crossings and crossings >= 120_000
 }
 
 fn main() -> u8 {

@@ -1,27 +1,18 @@
-// Casts along 500 km of winding coast, against 20 surveys with a point every 5 metres. The coast
-// runs diagonally, which is the worst case for bounding boxes. Then it asks for the rates, and
-// again with open surveys, which have slants.
+// Casts along 500 km of winding coast, against 20 surveys with a point every 5 metres. Then it asks
+// for the rates, and again with open surveys, which have slants.
 
 import time { Date }
-import transects { Point, Rates, Settings, Survey, cast, cast_rates }
+import transects { Rates, Settings, Survey, cast, cast_rates }
+import ./support { winding_coast }
 
-const coast_length = 500_000.0
+const ripple = 3.0
 const survey_count = 20
 const settings = Settings { spacing: 5.0, length: 1000.0, shore: :left, smoothing: 250.0 }
-
-fn coast(point_count: Int, inland: F64) -> List<Point> {
-  List.filled_by(point_count + 1, i => {
-    along = coast_length * F64(i) / F64(point_count)
-    across = inland + 400.0 * (along / 450.0).sin() + 3.0 * (along / 17.0).sin()
-    Point { x: 400_000.0, y: 5_000_000.0 }
-      + Point { x: along - across, y: along + across } / 2.0.sqrt()
-  })
-}
 
 fn yearly_surveys(are_open: Bool) -> List<Survey> {
   List.filled_by(survey_count, index => {
     date = Date.of(2020 - index, 6, 1) else panic("a valid date")
-    points = coast(100_000, 500.0 - 5.0 * F64(index))
+    points = winding_coast(100_000, 500.0 - 5.0 * F64(index), ripple)
     if are_open { Survey.open(date, points) } else { Survey.restricted(date, points) }
   })
 }
@@ -29,7 +20,8 @@ fn yearly_surveys(are_open: Bool) -> List<Survey> {
 fn timed_rates(surveys: [Survey]) -> Rates {
   started = Clock.monotonic()
   uncertainties = List.filled_by(survey_count, index => 1.0 + F64(index))
-  rates = cast_rates(coast(10_000, 0.0), surveys, settings, :farthest, uncertainties)
+  rates =
+    cast_rates(winding_coast(10_000, 0.0, ripple), surveys, settings, :farthest, uncertainties)
   Console.print("{rates.entries.size} rates in {Clock.monotonic() - started}: {rates.summary}")
   rates
 }
@@ -37,7 +29,7 @@ fn timed_rates(surveys: [Survey]) -> Rates {
 fn main() -> u8 {
   surveys = yearly_surveys(are_open: false)
   started = Clock.monotonic()
-  casting = cast(coast(10_000, 0.0), surveys, settings)
+  casting = cast(winding_coast(10_000, 0.0, ripple), surveys, settings)
   complete = casting.transects.count(transect => transect.crossings.size >= survey_count)
   Console.print("{casting.transects.size} transects in {Clock.monotonic() - started}")
   Console.print("{complete} cross every shoreline, {casting.adjustments.size} were adjusted")

@@ -4,6 +4,7 @@
 import math { tau }
 import time { Date }
 import transects { Casting, Point, Settings, Survey, cast }
+import ./support { run_in_time }
 
 const slowest_ratio = 10
 const centre = Point { x: 400_000.0, y: 5_000_000.0 }
@@ -24,15 +25,15 @@ fn run(name: Str, coast: Coast, length: F64) -> (Casting, Duration) {
   (casting, time)
 }
 
-// Returns none if it doesn't keep up. The machine may be busy for a moment, so it gets three tries.
+// Returns none if it doesn't keep up.
 fn cast_in_time(name: Str, coast: Coast, length: F64) -> Casting? {
-  for _ in 0..3 {
-    (_, usual_time) = run("the round island", round_island(), 500.0)
-    (casting, time) = run(name, coast, length)
-    if time <= usual_time * slowest_ratio { return casting }
-  }
+  (_, casting) = try run_in_time(
+    slowest_ratio,
+    () => run("the round island", round_island(), 500.0),
+    () => run(name, coast, length),
+  )
 
-  none
+  casting
 }
 
 fn circle(radius: F64, edges: Int) -> List<Point> {

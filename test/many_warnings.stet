@@ -3,24 +3,14 @@
 // compared with each other, so the machine doesn't matter.
 
 import time { Date }
-import transects { Point, Settings, Survey, cast }
+import transects { Settings, Survey, cast }
+import ./support { run_in_time, winding_coast }
 
-const coast_length = 500_000.0
 const slowest_ratio = 8
-
-// It runs diagonally, which is the worst case for bounding boxes.
-fn coast(edges: Int, inland: F64) -> List<Point> {
-  List.filled_by(edges + 1, i => {
-    along = coast_length * F64(i) / F64(edges)
-    across = inland + 400.0 * (along / 450.0).sin()
-    Point { x: 400_000.0, y: 5_000_000.0 }
-      + Point { x: along - across, y: along + across } / 2.0.sqrt()
-  })
-}
 
 // Returns the number of warnings, and how long the cast took.
 fn run(edges: Int, surveys: [Survey]) -> (Int, Duration) {
-  baseline = coast(edges, 0.0)
+  baseline = winding_coast(edges, 0.0, ripple: 0.0)
   settings = Settings { spacing: 5.0, length: 1000.0, shore: :left, smoothing: 5000.0 }
   started = Clock.monotonic()
   warnings = cast(baseline, surveys, settings).warnings.size
@@ -32,16 +22,10 @@ fn run(edges: Int, surveys: [Survey]) -> (Int, Duration) {
 fn main() -> u8 {
   surveys = List.filled_by(10, index => {
     date = Date.of(2020 - index, 6, 1) else panic("a valid date")
-    Survey.restricted(date, coast(100_000, 20.0 + 5.0 * F64(index)))
+    Survey.restricted(date, winding_coast(100_000, 20.0 + 5.0 * F64(index), ripple: 0.0))
   })
 
-  // The machine may be busy for a moment, so a slow trial is timed again.
-  for _ in 0..3 {
-    (usual_warnings, usual_time) = run(5000, surveys)
-    (warnings, time) = run(500_000, surveys)
-    if not [usual_warnings, warnings].all(count => 48_000 < count < 50_000) { return 1 }
-    if time <= usual_time * slowest_ratio { return 0 }
-  }
-
-  1
+  (usual_warnings, warnings) =
+    run_in_time(slowest_ratio, () => run(5000, surveys), () => run(500_000, surveys)) else return 1
+  if [usual_warnings, warnings].all(count => 48_000 < count < 50_000) { 0 } else { 1 }
 }
