@@ -84,8 +84,9 @@ pub fn Segment.contact(self, a: Point, b: Point, kind: LineKind) -> Stretch? {
 // Each end's side is worked out by itself, so two edges that share a point agree on it, and a
 // segment can't slip between them.
 fn Segment.meeting_with_line(self, a: Point, b: Point, kind: LineKind) -> Stretch? {
-  changes_side = (@leftward(a) > 0.0) != (@leftward(b) > 0.0)
-  (on_line, off_line) = match (@is_on_line(a), @is_on_line(b)) {
+  (left_a, left_b) = (@leftward(a), @leftward(b))
+  changes_side = (left_a > 0.0) != (left_b > 0.0)
+  (on_line, off_line) = match (left_a.abs() <= touching, left_b.abs() <= touching) {
     (true, true) => return between(@along(a), @along(b))
     (false, false) => return if changes_side { only_at(@passing(a, b, 0.0)) } else { none }
     (true, false) => (a, b)
@@ -102,14 +103,13 @@ fn Segment.meeting_with_line(self, a: Point, b: Point, kind: LineKind) -> Stretc
 // Where the line from a to b is within a micrometre of this segment's line, given that they meet.
 fn Segment.alongside(self, a: Point, b: Point) -> Stretch {
   limits = arrays.map([a, b], end => {
-    if @is_on_line(end) { return @along(end) }
-    @passing(a, b, @leftward(end).clamp(-touching, touching))
+    left = @leftward(end)
+    if left.abs() <= touching { return @along(end) }
+    @passing(a, b, left.clamp(-touching, touching))
   })
 
   between(limits[0], limits[1])
 }
-
-fn Segment.is_on_line(self, point: Point) -> Bool { @leftward(point).abs() <= touching }
 
 // What's just off an end touches that end.
 fn Segment.reaches(self, stretch: Stretch) -> Bool {

@@ -210,6 +210,8 @@ pub fn cast_rates(
 
 // Every step of a cast after the baselines. None of them can refuse it.
 fn work_out(lines: Baselines, surveys: [Survey], settings: Settings) -> Workings {
+  from surveys  // Otherwise the baselines, which can be large, would be kept as long as the result.
+
   proved require smallest_distance <= settings.spacing <= largest_distance
 
   // The claims on `cast` and `cast_rates` judge their results against these two.
