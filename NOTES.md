@@ -30,14 +30,16 @@
 - Two transects may cross beyond both their farthest shorelines, and then both keep their full length. Each is judged by its own farthest shoreline, as returned.
 
 ### Warnings
+- A transect starts across a shoreline if the straight line from its origin to the nearest place on the drawn baseline crosses or touches it, unless that line is a micrometre long or less.
 - Of several places on the drawn baseline that are equally near an origin, the first along the baseline is taken. Separate places are equally near if their distances are within a micrometre, so that rounding doesn't choose between them.
-- A warning's sentence gives each date once, even if several of its surveys share it.
+- A warning lists each survey once, by date and then by number. Its sentence gives each date once, even if several of its surveys share it.
 
 ### Rates
 - Of a date's crossings that are within a micrometre of its nearest or farthest, the first survey in my list gives the position, with its own distance and uncertainty. If trimming took that crossing, the date is left out, even if another within the micrometre was kept.
 - A position's slant is the largest among the edges of its own survey that touch the transect within a micrometre of it, along the transect at full length. Another survey of the same date doesn't count.
-- Only a point that's exactly repeated makes no edge. Two that differ at all make one, however short.
-- Two trends only tie for the lowest if they're exactly equal, so the summary's lowest is never above a counted entry's. Where a whole coast moves alike, rounding may choose the transect.
+- Only a point that's exactly repeated makes no edge. Two that differ at all make one, however short. A survey whose points are all the same gives no slant.
+- A transect whose positions span less than 365 days keeps its figures, and its sentence says that they span less than a year.
+- Two trends only tie for the lowest if they're exactly equal, so the summary's lowest is never above a counted entry's. The first transect then wins. Where a whole coast moves alike, rounding may choose the transect.
 - Sentences give rates to four places and distances to two. One that rounds to zero has no minus sign. A slant is rounded to whole degrees with a half going up, so a sentence gives one from 45.5.
 
 ### Refusals
