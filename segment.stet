@@ -2,7 +2,6 @@
 
 part proofs/segment
 
-import arrays
 import ./bounds { Bounds, covers_what_is_between, holds_its_ends, is_between }
 import ./geometry { Point, touching }
 
@@ -74,8 +73,8 @@ pub fn Segment.contact(self, a: Point, b: Point, kind: LineKind) -> Stretch? {
   meeting = try @meeting_with_line(a, b, kind)
   if @reaches(meeting) { return @clipped(meeting) }
 
-  close = @alongside(a, b)
-  if close.near <= @length and close.far >= 0.0 { @clipped(close) } else { none }
+  alongside = between(@alongside_until(a, b, end: a), @alongside_until(a, b, end: b))
+  if alongside.near <= @length and alongside.far >= 0.0 { @clipped(alongside) } else { none }
 }
 
 // Where the line from a to b meets the endless line that this segment lies on. That's at each end
@@ -100,15 +99,11 @@ fn Segment.meeting_with_line(self, a: Point, b: Point, kind: LineKind) -> Stretc
   if (crossing - touch).abs() > kind.leeway { between(touch, crossing) } else { only_at(touch) }
 }
 
-// Where the line from a to b is within a micrometre of this segment's line, given that they meet.
-fn Segment.alongside(self, a: Point, b: Point) -> Stretch {
-  limits = arrays.map([a, b], end => {
-    left = @leftward(end)
-    if left.abs() <= touching { return @along(end) }
-    @passing(a, b, left.clamp(-touching, touching))
-  })
-
-  between(limits[0], limits[1])
+// The line from a to b meets this segment's line, and runs alongside while it's within a micrometre
+// of it. This is how far along the segment that stops, on the way to one of its ends.
+fn Segment.alongside_until(self, a: Point, b: Point, end: Point) -> F64 {
+  left = @leftward(end)
+  if left.abs() <= touching { @along(end) } else { @passing(a, b, left.clamp(-touching, touching)) }
 }
 
 // What's just off an end touches that end.
